@@ -1,0 +1,49 @@
+// The cloud cards.
+
+pub table Kind | letter: Str | plural: Str {
+  anvil        | "A"         | "anvils"
+  billow       | "B"         | "billows"
+  curl         | "C"         | "curls"
+  fleece       | "F"         | "fleeces"
+  haze         | "H"         | "hazes"
+  mackerel     | "M"         | "mackerels"
+  scud         | "S"         | "scuds"
+  veil         | "V"         | "veils"
+}
+
+// A pipe puffs nothing higher than this. Higher clouds only come from drifting.
+pub const highest_puff = 12
+
+// Two steps above the highest puff, so that every fresh cloud can pass both rivals before it rains.
+pub const highest = 14
+
+pub type Height = Int where 1 <= it <= highest
+
+// A cloud's height is also its weight.
+pub data Cloud { kind: Kind, height: Height }
+
+pub Cloud is Shown {
+  fn text(self) -> Text { "{@kind.letter}{@height}" }
+}
+
+// Reads a name such as F7 or f7.
+pub fn parse(name: Str) -> Cloud? {
+  upper = name.upper_ascii()
+  for kind in Kind.all {
+    if upper.strip_prefix(kind.letter) is some(digits) {
+      return Cloud { kind, height: try Height.of(try digits.parse_digits(10)) }
+    }
+  }
+
+  none
+}
+
+// One cloud of each kind at each height that a pipe can puff.
+pub fn full_pouch() -> List<Cloud> {
+  var pouch = List<Cloud>()
+  for kind in Kind.all {
+    for height in 1..=highest_puff { pouch.push(Cloud { kind, height }) }
+  }
+
+  pouch
+}
