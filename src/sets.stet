@@ -1,0 +1,178 @@
+// Fronts and banks, and the arrangement of a hand that leaves the least unmatched weight.
+import ./clouds { Cloud }
+
+pub const smallest_set = 4
+
+// A hand is at its largest between picking a cloud up and dropping one.
+pub const largest_hand = 10
+
+// Some of a hand's cards, with one bit for each position. Drifting can put two equal clouds in a
+// hand, so a card is known by its position and not by its name.
+pub type Picks = u16
+
+pub data Arrangement { sets: List<Picks>, loose: Picks }
+
+pub fn is_bank(cards: [Cloud]) -> Bool {
+  claim result
+    == (cards.size >= 4 and every a in cards {
+      every b in cards { a.kind == b.kind }
+    })
+
+  cards.size >= smallest_set and cards.all(cloud => cloud.kind == cards[0].kind)
+}
+
+// The cards may come in any order. When n heights all differ, and by less than n, they have no gap.
+pub fn is_front(cards: [Cloud]) -> Bool {
+  cards.size >= smallest_set and every i in 0..cards.size {
+    every j in 0..i { 0 < (cards[i].height - cards[j].height).abs() < cards.size }
+  }
+}
+
+pub fn is_picked(picks: Picks, at: Int) -> Bool { 0 <= at < 16 and ((picks >> at) & 1) == 1 }
+
+pub fn picked(hand: [Cloud], picks: Picks) -> List<Cloud> {
+  claim result == range_list(0, hand.size).filter(at => is_picked(picks, at)).map(at => hand[at])
+
+  var cards = List<Cloud>()
+  for at, cloud in hand {
+    if is_picked(picks, at) { cards.push(cloud) }
+  }
+
+  cards
+}
+
+pub fn is_set(hand: [Cloud], picks: Picks) -> Bool {
+  cards = picked(hand, picks)
+  is_bank(cards) or is_front(cards)
+}
+
+pub fn weight(hand: [Cloud], picks: Picks) -> Int { picked(hand, picks).sum(cloud => cloud.height) }
+
+pub fn whole(hand: [Cloud]) -> Picks {
+  require hand.size <= largest_hand
+
+  (u16(1) << hand.size) - 1
+}
+
+// Whether these sets can be laid down one after another, each from the cards that are still free.
+pub spec fn can_lay(hand: [Cloud], free: Picks, sets: [Picks]) -> Bool {
+  if sets.size == 0 { return true }
+  (sets[0] & ~free) == 0 and is_set(hand, sets[0]) and can_lay(hand, free & ~sets[0], sets[1..])
+}
+
+pub spec fn left_over(free: Picks, sets: [Picks]) -> Picks {
+  if sets.size == 0 { free } else { left_over(free & ~sets[0], sets[1..]) }
+}
+
+pub fn arrange(hand: [Cloud]) -> Arrangement {
+  require hand.size <= largest_hand
+
+  claim can_lay(hand, whole(hand), result.sets)
+  claim result.loose == left_over(whole(hand), result.sets)
+
+  // No other way to lay sets down leaves less.
+  claim every other: List<Picks> {
+    if can_lay(hand, whole(hand), other) {
+      weight(hand, result.loose) <= weight(hand, left_over(whole(hand), other))
+    }
+  }
+
+  // Every card is in exactly one place: in one set, or loose.
+  claim every at in 0..hand.size {
+    result.sets.count(set => is_picked(set, at)) == if is_picked(result.loose, at) { 0 } else { 1 }
+  }
+
+  claim every set in result.sets { is_set(hand, set) }
+
+  best = lightest(hand, whole(hand), possible_sets(hand))
+  proof only_sets_are_laid(hand, whole(hand), best.sets)
+  prove every at in 0..hand.size {
+    best.sets.count(set => is_picked(set, at)) + Int(is_picked(best.loose, at)) == 1
+  } by {
+    each_card_has_one_place(hand, whole(hand), best.sets, at)
+  }
+
+  best
+}
+
+pub fn unmatched_weight(hand: [Cloud]) -> Int {
+  require hand.size <= largest_hand
+
+  weight(hand, arrange(hand).loose)
+}
+
+// A set comes before those that are part of it, so that a long set isn't split for no gain.
+fn possible_sets(hand: [Cloud]) -> List<Picks> {
+  require hand.size <= largest_hand
+
+  claim lists_the_sets(hand, whole(hand), result)
+
+  var sets = List<Picks>()
+  for picks in reverse 0..whole(hand) + 1 {
+    invariant every set in sets { is_set(hand, set) }
+    invariant every set: Picks {
+      if picks <= set <= whole(hand) and is_set(hand, set) { sets.has(set) }
+    }
+
+    if is_set(hand, picks) { sets.push(picks) }
+  }
+
+  sets
+}
+
+// The list has only sets, and among them each one that the free cards can make.
+spec fn lists_the_sets(hand: [Cloud], free: Picks, list: [Picks]) -> Bool {
+  (every set in list { is_set(hand, set) }) and every set: Picks {
+    if (set & ~free) == 0 and is_set(hand, set) { list.has(set) }
+  }
+}
+
+// Tries each set that fits in the free cards as the next one to lay down.
+fn lightest(hand: [Cloud], free: Picks, possible: [Picks]) -> Arrangement {
+  proved require lists_the_sets(hand, free, possible)
+
+  claim can_lay(hand, free, result.sets) and result.loose == left_over(free, result.sets)
+  claim every other: List<Picks> {
+    if can_lay(hand, free, other) {
+      weight(hand, result.loose) <= weight(hand, left_over(free, other))
+    }
+  }
+
+  fitting = possible.filter(set => (set & ~free) == 0)
+  var best = Arrangement { sets: [], loose: free }
+  for at, set in fitting {
+    invariant can_lay(hand, free, best.sets) and best.loose == left_over(free, best.sets)
+    invariant weight(hand, best.loose) <= weight(hand, free)
+    invariant every other: List<Picks> {
+      if other.size > 0 and fitting[..at].has(other[0]) and can_lay(hand, free, other) {
+        weight(hand, best.loose) <= weight(hand, left_over(free, other))
+      }
+    }
+
+    rest = lightest(hand, free & ~set, fitting)
+    if weight(hand, rest.loose) < weight(hand, best.loose) {
+      best = Arrangement { sets: [set] + rest.sets, loose: rest.loose }
+    }
+  }
+
+  best
+}
+
+proof fn each_card_has_one_place(hand: [Cloud], free: Picks, sets: [Picks], at: Int) {
+  require can_lay(hand, free, sets)
+
+  claim sets.count(set => is_picked(set, at)) + Int(is_picked(left_over(free, sets), at))
+    == Int(is_picked(free, at))
+
+  if sets.size > 0 {
+    each_card_has_one_place(hand, free & ~sets[0], sets[1..], at)
+  }
+}
+
+proof fn only_sets_are_laid(hand: [Cloud], free: Picks, sets: [Picks]) {
+  require can_lay(hand, free, sets)
+
+  claim every set in sets { is_set(hand, set) }
+
+  if sets.size > 0 { only_sets_are_laid(hand, free & ~sets[0], sets[1..]) }
+}
