@@ -1,0 +1,195 @@
+// One day's play, from the deal to the last turn. Every giant moves through `Day.play`.
+import ./clouds { Cloud, Kind }
+import ./seats { Seat }
+import ./sets
+import ./sky { Sky, has_drifted }
+
+pub const hand_size = 9
+pub const hours = 10  // Each giant has one turn an hour.
+pub const dusk = hours * 3
+pub const most_to_call = 3  // The most unmatched weight with which a giant may call the forecast.
+
+// A turn is two moves: a draw or a grab, and then a drop or a call.
+pub type Move = draw | grab(Cloud) | drop(Cloud) | call(Cloud)
+pub type Phase = picking | dropping | over
+
+// What the whole table sees, so a draw doesn't say which cloud was drawn.
+pub type Event =
+  | drew(Seat)
+  | grabbed(Seat, Cloud)
+  | dropped(Seat, Cloud)
+  | called(Seat)
+  | rained(Seat, Cloud)
+
+pub type Refusal =
+  | day_is_over
+  | must_pick
+  | must_drop
+  | not_in_sky(Cloud)
+  | not_in_hand(Cloud)
+  | already_called
+  | too_heavy(Int)
+
+pub type Day {
+  pub readonly hands: [List<Cloud>; 3],
+  pub readonly pouch: List<Cloud>,
+  pub readonly sky: Sky,  // It hangs over the giant whose turn it is.
+  pub readonly puddles: [List<Cloud>; 3] = [[], [], []],  // What has rained on each seat.
+  pub readonly has_picked: Bool = false,
+  pub readonly turn: Int = 0,
+  pub readonly ends_at: Int = dusk,
+  pub readonly caller: Seat? = none,
+  pub readonly history: List<Event> = [],
+}
+  claim every at in 0..3 {
+    @hands[at].size == hand_size + Int(@has_picked and at == Int(@sky.over))
+  }
+
+  // No day has more than 32 turns, and the pouch has a cloud for each of them.
+  claim 0 <= @turn <= @ends_at <= dusk + 2 and (@caller is not none or @ends_at == dusk)
+  claim not @has_picked or @turn < @ends_at
+  claim @pouch.size + @turn + Int(@has_picked) >= dusk + 2
+
+// Deals from the front of the pouch. Draws come from its back.
+pub fn Day.deal(pouch: [Cloud], first: Seat) -> Day {
+  require pouch.size >= 3 * hand_size + dusk + 2
+
+  claim result.hands[0] + result.hands[1] + result.hands[2] + result.pouch == pouch
+
+  Day {
+    hands: [
+      copy pouch[..hand_size],
+      copy pouch[hand_size..2 * hand_size],
+      copy pouch[2 * hand_size..3 * hand_size],
+    ],
+    pouch: copy pouch[3 * hand_size..],
+    sky: Sky { over: first },
+  }
+}
+
+pub fn Day.hand(self, seat: Seat) -> [Cloud] { @hands[Int(seat)] }
+
+pub fn Day.phase(self) -> Phase {
+  if @has_picked { :dropping } else if @turn < @ends_at { :picking } else { :over }
+}
+
+// The hand with one copy of this cloud taken out.
+pub fn without(hand: [Cloud], cloud: Cloud) -> List<Cloud> {
+  require hand.has(cloud)
+
+  claim result.size == hand.size - 1
+  claim is_permutation(result + [cloud], hand)
+
+  var rest = copy hand
+  rest.remove(hand.find(cloud) else panic("the hand has this cloud"))
+  rest
+}
+
+fn Day.refusal(self, move: Move) -> Refusal? {
+  hand = @hand(@sky.over)
+  match (@phase(), move) {
+    (:over, _) => :day_is_over
+    (:picking, :draw) => none
+    (:picking, :grab(cloud)) => if @sky.drifting.has(cloud) { none } else { :not_in_sky(cloud) }
+    (:picking, :drop(_) | :call(_)) => :must_pick
+    (:dropping, :draw | :grab(_)) => :must_drop
+    (:dropping, :drop(cloud) | :call(cloud)) if not hand.has(cloud) => :not_in_hand(cloud)
+    (:dropping, :drop(_)) => none
+    (:dropping, :call(cloud)) => {
+      if @caller is not none { return :already_called }
+      weight = sets.unmatched_weight(without(hand, cloud))
+      if weight <= most_to_call { none } else { :too_heavy(weight) }
+    }
+  }
+}
+
+// Makes a move for the giant whose turn it is.
+pub fn Day.play(edit self, move: Move) {
+  claim if fails { identical(self, old self) }
+
+  // A giant is never stuck.
+  claim if (old self).phase() is :picking and move is :draw { succeeds }
+  claim if (old self).phase() is :dropping and move is :drop(cloud) {
+    succeeds == (old self).hand(old @sky.over).has(cloud)
+  }
+
+  // Each move is half a turn nearer to the day's end.
+  claim if succeeds {
+    2 * @turn + Int(@has_picked) == old (2 * @turn + Int(@has_picked)) + 1
+  }
+
+  // The sky moves once in a turn, at its end. Until then it only loses the cloud that is grabbed.
+  claim if succeeds {
+    match move {
+      :draw => @sky == old @sky
+      :grab(cloud) =>
+        @sky.over == old @sky.over and is_permutation(@sky.drifting + [cloud], old @sky.drifting)
+      :drop(cloud) | :call(cloud) => Int(@sky.over) == (Int(old @sky.over) + 1) % 3
+        and has_drifted(old @sky.drifting + [cloud], @sky.drifting)
+    }
+  }
+
+  // A move changes only the mover's hand, and only by the cloud that's picked up or dropped.
+  spec mover = old @sky.over
+  claim every seat: Seat {
+    if seat != mover { @hand(seat) == (old self).hand(seat) }
+  }
+
+  claim if succeeds {
+    match move {
+      :draw => @hand(mover) == (old self).hand(mover) + (old @pouch)[@pouch.size..]
+        and @pouch == (old @pouch)[..old @pouch.size - 1]
+      :grab(cloud) => @hand(mover) == (old self).hand(mover) + [cloud] and @pouch == old @pouch
+      :drop(cloud) | :call(cloud) =>
+        is_permutation(@hand(mover) + [cloud], (old self).hand(mover)) and @pouch == old @pouch
+    }
+  }
+
+  claim @cloud_count() == (old self).cloud_count()
+
+  if @refusal(move) is some(reason) { fail reason }
+  seat = @sky.over
+  match move {
+    :draw => {
+      cloud = @pouch.pop() else panic("the pouch outlasts the day")
+      @hands[Int(seat)].push(cloud)
+      @history.push(:drew(seat))
+      @has_picked = true
+    }
+    :grab(cloud) => {
+      @sky.drifting = without(@sky.drifting, cloud)
+      @hands[Int(seat)].push(cloud)
+      @history.push(:grabbed(seat, cloud))
+      @has_picked = true
+    }
+    :drop(cloud) => @end_turn(cloud, is_call: false)
+    :call(cloud) => @end_turn(cloud, is_call: true)
+  }
+}
+
+fn Day.end_turn(edit self, cloud: Cloud, is_call: Bool) {
+  proved require @has_picked and @hand(@sky.over).has(cloud)
+  proved require not is_call or @caller is none
+
+  seat = @sky.over
+  @hands[Int(seat)] = without(@hands[Int(seat)], cloud)
+  @sky.drifting.push(cloud)
+  @history.push(:dropped(seat, cloud))
+  @has_picked = false
+  @turn += 1
+  if is_call {
+    @caller = seat
+    @ends_at = @turn + 2  // Each rival has one last turn, even if that's after dusk.
+    @history.push(:called(seat))
+  }
+
+  rain = @sky.drift()
+  @puddles[Int(@sky.over)].extend(rain)
+  for fallen in rain { @history.push(:rained(@sky.over, fallen)) }
+}
+
+pub spec fn Day.cloud_count(self) -> Int {
+  held = @hands[0].size + @hands[1].size + @hands[2].size
+  fallen = @puddles[0].size + @puddles[1].size + @puddles[2].size
+  @pouch.size + held + @sky.drifting.size + fallen
+}
