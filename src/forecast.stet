@@ -1,0 +1,56 @@
+// The scored forecast that closes a day. Points are gloom, so the fewer the better.
+import ./day { Day }
+import ./seats { Seat }
+import ./sets { Arrangement, Picks, can_lay, left_over }
+
+pub const per_soaking = 2
+pub const right_call = -5
+pub const wrong_call = 10
+
+pub data Score { arrangement: Arrangement, unmatched: Int, rain: Int, call: Int }
+
+pub fn Score.gloom(self) -> Int { @unmatched + @rain + @call }
+
+pub fn score(today: Day, seat: Seat) -> Score {
+  spec held = today.hand(seat)
+  spec all_cards = sets.whole(held)
+
+  // The weight that's charged is what the sets that are shown leave, and no sets leave less.
+  claim can_lay(held, all_cards, result.arrangement.sets)
+  claim result.arrangement.loose == left_over(all_cards, result.arrangement.sets)
+  claim result.unmatched == sets.weight(held, result.arrangement.loose)
+  claim every other: List<Picks> {
+    if can_lay(held, all_cards, other) {
+      result.unmatched <= sets.weight(held, left_over(all_cards, other))
+    }
+  }
+
+  // Nobody pays for another giant's call.
+  claim (result.call != 0) == (today.caller == seat)
+
+  hand = today.hand(seat)
+  arrangement = sets.arrange(hand)
+  unmatched = sets.weight(hand, arrangement.loose)
+  Score {
+    arrangement,
+    unmatched,
+    rain: per_soaking * today.puddles[Int(seat)].size,
+    call: if today.caller == seat { call_score(today, unmatched) } else { 0 },
+  }
+}
+
+// A call says that no hand will be lighter, so a tie bears it out. Rain doesn't count here.
+fn call_score(today: Day, callers_weight: Int) -> Int {
+  is_beaten = Seat.all.any(seat => sets.unmatched_weight(today.hand(seat)) < callers_weight)
+  if is_beaten { wrong_call } else { right_call }
+}
+
+// The giants with the least gloom. Equals share the win.
+pub fn winners(gloom: [Int; 3]) -> List<Seat> {
+  claim every seat: Seat {
+    result.has(seat) == every other in gloom { gloom[Int(seat)] <= other }
+  }
+
+  least = min(gloom[0], min(gloom[1], gloom[2]))
+  Seat.all.filter(seat => gloom[Int(seat)] == least)
+}
