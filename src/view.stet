@@ -1,0 +1,40 @@
+// What one giant can see from their seat. The rivals and the prompts are given nothing else.
+import ./clouds { Cloud }
+import ./day { Day, Event, Phase }
+import ./seats { Seat }
+
+pub data View {
+  seat: Seat,
+  hand: List<Cloud>,
+  sky: List<Cloud>,
+  phase: Phase,
+  turn: Int,
+  turns_after: Int,  // How many turns follow this one, unless somebody calls.
+  caller: Seat?,
+  history: List<Event>,
+}
+
+// The view of the giant whose turn it is.
+pub fn of(today: Day) -> View {
+  View {
+    seat: today.sky.over,
+    hand: today.hand(today.sky.over),
+    sky: today.sky.drifting,
+    phase: today.phase(),
+    turn: today.turn,
+    turns_after: today.ends_at - today.turn - 1,
+    caller: today.caller,
+    history: today.history,
+  }
+}
+
+pub fn View.is_last_turn(self) -> Bool { @turns_after < 3 }
+
+// Two days look the same to a giant, however their pouches and the other two hands differ.
+pub proof fn hides_the_pouch_and_other_hands(a: Day, b: Day) {
+  require a.sky == b.sky and a.hand(a.sky.over) == b.hand(b.sky.over)
+  require a.turn == b.turn and a.ends_at == b.ends_at and a.has_picked == b.has_picked
+  require a.caller == b.caller and a.history == b.history
+
+  claim of(a) == of(b)
+}
