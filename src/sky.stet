@@ -32,5 +32,10 @@ pub spec fn has_drifted(was: [Cloud], now: [Cloud]) -> Bool {
   }
 }
 
+// What this cloud will be after drifting for some turns, or none if it will have rained.
+pub fn after(cloud: Cloud, turns: Size) -> Cloud? {
+  Cloud { ..cloud, height: try clouds.Height.of(cloud.height + turns) }
+}
+
 // Who gets wet if nobody takes this cloud, which is now over `seat`.
 pub fn rains_on(cloud: Cloud, seat: Seat) -> Seat { seats.after(seat, highest + 1 - cloud.height) }

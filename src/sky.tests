@@ -6,9 +6,14 @@ test "each cloud moves a seat and grows a step, and a 14 rains" {
   expect sky == Sky { over: :you, drifting: cards("A2 F14 V13") }
 }
 
-test "a cloud that nobody takes rains where it was said to" (cloud: Cloud, seat: Seat) {
+test "a cloud that nobody takes drifts and rains as foretold" (cloud: Cloud, seat: Seat) {
   var sky = Sky { over: seat, drifting: [cloud] }
-  for _ in cloud.height..14 { expect sky.drift().is_empty() }
+  for turns in 1..=14 - cloud.height {
+    expect sky.drift().is_empty()
+    expect sky.drifting.first() == after(cloud, turns)
+  }
+
   expect sky.drift() == [Cloud { kind: cloud.kind, height: 14 }]
+  expect after(cloud, 15 - cloud.height) is none
   expect sky.over == rains_on(cloud, seat) and sky.drifting.is_empty()
 }

@@ -1,0 +1,149 @@
+// Words for what happens at the table. Each function returns whole lines, without a last newline.
+import ./clouds { Cloud, Kind }
+import ./day { Event, Refusal }
+import ./seats { Seat }
+import ./sets { Arrangement }
+import ./sky
+import ./view { View }
+
+// The name as it stands in the middle of a sentence.
+pub fn name(seat: Seat) -> Str {
+  if seat is :you { "you" } else { seat.title }
+}
+
+// "You draw" or "Grom draws".
+pub fn does(seat: Seat, verb: Str) -> Text {
+  if seat is :you { "You {verb}" } else { "{seat.title} {verb}s" }
+}
+
+// Tells each giant's turn on one line, and any rain on the next.
+pub fn story(events: [Event]) -> List<Text> {
+  var lines = List<Text>(), opening: Text? = none
+  for event in events {
+    match event {
+      :drew(seat) => opening = "{does(seat, "draw")} from the pouch"
+      :grabbed(seat, cloud) => opening = "{does(seat, "take")} {cloud} from the sky"
+      :dropped(seat, cloud) => lines.push(
+        if opening.take() is some(picked) {
+          "{picked} and drops {cloud}."
+        } else {
+          "{does(seat, "drop")} {cloud}."
+        }
+      )
+      :called(seat) =>
+        lines.push("{does(seat, "call")} the forecast! The others get one last turn.")
+      :rained(seat, cloud) => lines.push("  /// {cloud} bursts and soaks {name(seat)}.")
+    }
+  }
+
+  lines
+}
+
+pub fn by_height(cards: [Cloud]) -> Text {
+  cards.sorted_by(cloud => (cloud.height, Int(cloud.kind))).map(cloud => "{cloud}").join(" ")
+}
+
+fn by_kind(cards: [Cloud]) -> Text {
+  groups = Kind.all.map(kind => by_height(cards.filter(cloud => cloud.kind == kind)))
+  groups.filter(group => not group.is_empty()).join(" | ")
+}
+
+pub fn row(label: Str, text: Str) -> Text { "  {label.pad_end(9)}{text}" }
+
+// A row for each set, and one for the loose cards.
+pub fn layout(hand: [Cloud], arrangement: Arrangement) -> List<Text> {
+  var lines = arrangement.sets.map(set => {
+    cards = sets.picked(hand, set)
+    row(if sets.is_bank(cards) { "Bank" } else { "Front" }, by_height(cards))
+  })
+
+  loose = sets.picked(hand, arrangement.loose)
+  weight = sets.weight(hand, arrangement.loose)
+  lines.push(
+    row("Loose", if loose.is_empty() { "none" } else { "{by_height(loose)}  (weight {weight})" })
+  )
+  lines
+}
+
+// Who this cloud will soak if it's left to drift, unless the day ends first.
+fn rain_target(seen: View, cloud: Cloud) -> Seat? {
+  if clouds.highest - cloud.height <= seen.turns_after {
+    sky.rains_on(cloud, seen.seat)
+  } else {
+    none
+  }
+}
+
+fn sky_row(seen: View) -> Text {
+  drifting = seen.sky.sorted_by(cloud => cloud.height).map(cloud => {
+    if rain_target(seen, cloud) == seen.seat { "{cloud} (will soak you)" } else { "{cloud}" }
+  })
+
+  row("Sky", if drifting.is_empty() { "clear" } else { drifting.join("  ") })
+}
+
+// What a rival who plays this many turns from now would be offered.
+fn on_arrival(seen: View, cloud: Cloud, steps: Size) -> Text {
+  if steps <= seen.turns_after and sky.after(cloud, steps) is some(later) { "{later}" } else { "-" }
+}
+
+// What follows from dropping each loose cloud, and each cloud that allows a call.
+fn drop_table(seen: View, arrangement: Arrangement) -> List<Text> {
+  loose = sets.picked(seen.hand, arrangement.loose)
+  var lines: List<Text> = ["  Drop  leaves  Grom sees  Hulda sees  rains on"]
+  for cloud in Set.of(seen.hand.sorted_by(cloud => (cloud.height, Int(cloud.kind)))) {
+    left = sets.unmatched_weight(day.without(seen.hand, cloud))
+    may_call = seen.caller is none and left <= day.most_to_call
+    if not (may_call or loose.is_empty() or loose.has(cloud)) { continue }
+    target = if rain_target(seen, cloud) is some(seat) { name(seat) } else { "-" }
+    cells = [
+      "{cloud}".pad_end(4),
+      "{left}".pad_start(6),
+      on_arrival(seen, cloud, 1).pad_end(9),
+      on_arrival(seen, cloud, 2).pad_end(10),
+      if may_call { "{target.pad_end(8)}  or: call {cloud}" } else { "{target}" },
+    ]
+    lines.push("  {cells.join("  ")}")
+  }
+
+  lines
+}
+
+// All that the player needs for their next move, and then the question.
+pub fn table_for(seen: View) -> List<Text> {
+  arrangement = sets.arrange(seen.hand)
+  hand = layout(seen.hand, arrangement) + [row("By kind", by_kind(seen.hand))]
+  if seen.phase is :dropping {
+    return hand + drop_table(seen, arrangement) + [question(seen)]
+  }
+
+  hour = if seen.is_last_turn() {
+    "Your last turn"
+  } else {
+    "Hour {seen.turn / 3 + 1} of {day.hours}"
+  }
+
+  ["", hour, sky_row(seen)] + hand + [question(seen)]
+}
+
+pub fn question(seen: View) -> Text {
+  if seen.phase is :dropping { return "Which cloud will you drop?" }
+  if seen.sky.is_empty() {
+    "Nothing to take, so type draw."
+  } else {
+    "Draw, or take a cloud from the sky?"
+  }
+}
+
+pub fn refusal(reason: Refusal) -> Text {
+  match reason {
+    :day_is_over => "The day is over."
+    :must_pick => "First draw, or take a cloud from the sky."
+    :must_drop => "You have your cloud for this turn. Now drop one."
+    :not_in_sky(cloud) => "There's no {cloud} in the sky. Clouds thicken, so go by the Sky row."
+    :not_in_hand(cloud) => "You aren't holding {cloud}."
+    :already_called => "The forecast has been called already. Just drop a cloud."
+    :too_heavy(weight) =>
+      "That leaves a loose weight of {weight}, and a call needs {day.most_to_call} or less."
+  }
+}
