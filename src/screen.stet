@@ -1,6 +1,6 @@
 // Words for what happens at the table. Each function returns whole lines, without a last newline.
 import ./clouds { Cloud, Kind }
-import ./day { Event, Refusal }
+import ./day { Event, Move, Refusal }
 import ./seats { Seat }
 import ./sets { Arrangement }
 import ./sky
@@ -37,6 +37,11 @@ pub fn story(events: [Event]) -> List<Text> {
   }
 
   lines
+}
+
+// A cloud that has just been picked up is the last in the hand.
+pub fn picked_up(hand: [Cloud], move: Move) -> Text {
+  "You {if move is :draw { "draw" } else { "take" }} {hand[hand.size - 1]}."
 }
 
 pub fn by_height(cards: [Cloud]) -> Text {

@@ -1,0 +1,15 @@
+import ./helpers { cloud }
+
+test parse {
+  "draw", :picking         => :play(:draw)
+  " D ", :picking          => :play(:draw)
+  "Take  f7", :picking     => :play(:grab(cloud("F7")))
+  "f7", :picking           => :play(:grab(cloud("F7")))
+  "f7", :dropping          => :play(:drop(cloud("F7")))
+  "drop\tA12", :dropping   => :play(:drop(cloud("A12")))
+  "call V1", :dropping     => :play(:call(cloud("V1")))
+  "", :dropping            => :look
+  "call", :dropping        => none
+  "drop F7 F8", :dropping  => none
+  "take nothing", :picking => none
+}

@@ -1,0 +1,54 @@
+fn line_for(move: Move) -> Text {
+  match move {
+    :draw => "draw"
+    :grab(cloud) => "take {cloud}"
+    :drop(cloud) => "drop {cloud}"
+    :call(cloud) => "call {cloud}"
+  }
+}
+
+// Plays the player's seat as a rival would, and returns all that's printed.
+fn play_out(edit game: Game) -> List<Text> {
+  var lines = game.opening()
+  while not game.is_over {
+    expect game.today.sky.over == :you
+    lines.append(game.respond(line_for(rivals.choose(view.of(game.today)))))
+  }
+
+  lines
+}
+
+test "the totals are the sums of the days' forecasts, and the lead passes on" (seed: u64) {
+  var game = Game.new(seed, 3)
+  lines = play_out(edit game)
+  expect lines.filter(line => line.starts_with("===")) == [
+    "=== Day 1 of 3. You lead. ===",
+    "=== Day 2 of 3. Grom leads. ===",
+    "=== Day 3 of 3. Hulda leads. ===",
+  ]
+
+  var totals = [0, 0, 0]
+  reckonings = lines.filter(line => line.starts_with("  Gloom"))
+  expect reckonings.size == 9
+  for at, line in reckonings {
+    totals[at % 3] += line.cut_last(' ').1?.to_int() else panic("a reckoning ends with a number")
+  }
+
+  expect lines.last_items(2) == [bulletin.standings(totals), bulletin.verdict(totals)]
+}
+
+test "a refused line, or a question, changes nothing" {
+  var game = Game.new(1, 3)
+  has_drawn = each(false, true)
+  if has_drawn { _ = game.respond("draw") }
+  before = copy game
+  out_of_order = if has_drawn { "draw" } else { "drop A2" }
+  line = each(out_of_order, "take A2", "drop F14", "call A2", "F14", "puff", "", "help")
+  expect game.respond(line).last() == screen.question(view.of(game.today))
+  expect game == before
+}
+
+test "a seed repeats its deals, and each day has its own" {
+  expect deal(7, 2) == deal(7, 2)
+  expect deal(7, 1).hands != deal(7, 2).hands and deal(7, 1).hands != deal(8, 1).hands
+}

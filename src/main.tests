@@ -1,0 +1,26 @@
+import server/scenarios { run_command }
+
+fn with_tool(scene: fn()) { scenarios.run(main, autostart: false, scene) }
+
+test "a turn is played from typed lines, and the end of the input quits" with scenarios {
+  with_tool(() => {
+    run = run_command("--seed 1", input: "draw\r\nv9\n")
+    expect run.exit_code == 0 and run.stderr == ""
+    expect run.stdout.starts_with("THE PIPE SMOKERS' WEATHER (seed 1)\n")
+    expect run.stdout.contains("\nYou draw C3.\n") and run.stdout.contains("\nYou drop V9.\nGrom ")
+    expect run.stdout.contains("\nHour 2 of 10\n") and run.stdout.ends_with("go home.\n")
+  })
+}
+
+test "nothing is read after quit" with scenarios {
+  with_tool(() => {
+    expect run_command("--seed 1", input: "quit\ndraw\n") == run_command("--seed 1")
+  })
+}
+
+test "a wrong option is refused" with scenarios {
+  with_tool(() => {
+    run = run_command(each("--days 0", "--days x", "--seed -1", "extra"))
+    expect run.exit_code == 2 and run.stdout == ""
+  })
+}

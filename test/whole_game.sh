@@ -1,0 +1,29 @@
+#!/bin/sh
+# Plays the built program to the end, without looking at the cards.
+set -eu
+
+# Draws, and then tries to drop every cloud that there is. One of them is in the hand.
+turns() {
+  awk -v turns="$1" 'BEGIN {
+    split("A B C F H M S V", kinds)
+    for (turn = 0; turn < turns; turn++) {
+      print "draw"
+      for (height = 14; height >= 1; height--)
+        for (kind = 1; kind <= 8; kind++) print "drop " kinds[kind] height
+    }
+  }'
+}
+
+# Nobody has more than 11 turns in a day.
+turns $((100 * 11)) > moves
+"$PROGRAM" --seed 5 --days 100 < moves > first
+test "$(grep -c 'THE FORECAST$' first)" = 100
+tail -n 1 first | grep -q ' wins'
+
+"$PROGRAM" --seed 5 --days 100 < moves > second
+cmp first second
+
+# Neither a huge line nor bytes that aren't text stop the game.
+{ head -c 20000000 /dev/zero | tr '\0' x; printf '\n\377\376\ndraw\n'; } | "$PROGRAM" > odd
+test "$(grep -c "don't follow" odd)" = 2
+grep -q '^You draw ' odd
