@@ -1,5 +1,5 @@
 import random
-import ./day { Day }
+import ./day { Day, Event }
 import ./helpers { cards, cloud, nearly, scattered, staged }
 import ./seats { Seat }
 
@@ -21,6 +21,40 @@ test "a rival leaves a useless cloud, and drops its heaviest stray" {
   expect next_move(today) == :draw
   today.play(:draw)
   expect next_move(today) == :drop(cloud("V12"))
+}
+
+// Both sets are made, and one of the two strays has to go.
+fn choice_between(strays: Str, seat: Seat, history: [Event]) -> Move {
+  choose(View {
+    seat,
+    hand: cards("B1 B1 B1 B1 C14 C14 C14 C14 {strays}"),
+    sky: [],
+    phase: :dropping,
+    turn: 4,
+    turns_after: 25,
+    caller: none,
+    history,
+  })
+}
+
+test "a rival holds back the kind that you collect" {
+  seat = each(Seat.grom, :hulda)
+  expect choice_between("F7 V6", seat, []) == :drop(cloud("F7"))
+  expect choice_between("F7 V6", seat, [:grabbed(:you, cloud("F1"))]) == :drop(cloud("V6"))
+}
+
+test "a rival judges a cloud by the height at which it will reach you" {
+  took: List<Event> = [:grabbed(:you, cloud("A9"))]
+
+  // From Hulda, V7 would come as an 8, next to your 9, and F8 as a 9, which you have already.
+  expect choice_between("F8 V7", :hulda, took) == :drop(cloud("F8"))
+
+  // From Grom, V7 would be the 9, and F8 a 10.
+  expect choice_between("F8 V7", :grom, took) == :drop(cloud("V7"))
+}
+
+test "a rival would rather soak another giant than itself" {
+  expect choice_between("F12 V11", each(Seat.grom, :hulda), []) == :drop(cloud("V11"))
 }
 
 test "every move that a rival chooses is allowed" (seed: u64, first: Seat) {

@@ -3,7 +3,6 @@ import ./clouds { Cloud, Kind }
 import ./day { Event, Move, Refusal }
 import ./seats { Seat }
 import ./sets { Arrangement }
-import ./sky
 import ./view { View }
 
 // The name as it stands in the middle of a sentence.
@@ -70,26 +69,16 @@ pub fn layout(hand: [Cloud], arrangement: Arrangement) -> List<Text> {
   lines
 }
 
-// Who this cloud will soak if it's left to drift, unless the day ends first.
-fn rain_target(seen: View, cloud: Cloud) -> Seat? {
-  if clouds.highest - cloud.height <= seen.turns_after {
-    sky.rains_on(cloud, seen.seat)
-  } else {
-    none
-  }
-}
-
 fn sky_row(seen: View) -> Text {
   drifting = seen.sky.sorted_by(cloud => cloud.height).map(cloud => {
-    if rain_target(seen, cloud) == seen.seat { "{cloud} (will soak you)" } else { "{cloud}" }
+    if seen.rain_target(cloud) == seen.seat { "{cloud} (will soak you)" } else { "{cloud}" }
   })
 
   row("Sky", if drifting.is_empty() { "clear" } else { drifting.join("  ") })
 }
 
-// What a rival who plays this many turns from now would be offered.
-fn on_arrival(seen: View, cloud: Cloud, steps: Size) -> Text {
-  if steps <= seen.turns_after and sky.after(cloud, steps) is some(later) { "{later}" } else { "-" }
+fn arrival_cell(seen: View, cloud: Cloud, steps: Size) -> Text {
+  if seen.on_arrival(cloud, steps) is some(later) { "{later}" } else { "-" }
 }
 
 // What follows from dropping each loose cloud, and each cloud that allows a call.
@@ -100,12 +89,12 @@ fn drop_table(seen: View, arrangement: Arrangement) -> List<Text> {
     left = sets.unmatched_weight(day.without(seen.hand, cloud))
     may_call = seen.caller is none and left <= day.most_to_call
     if not (may_call or loose.is_empty() or loose.has(cloud)) { continue }
-    target = if rain_target(seen, cloud) is some(seat) { name(seat) } else { "-" }
+    target = if seen.rain_target(cloud) is some(seat) { name(seat) } else { "-" }
     cells = [
       "{cloud}".pad_end(4),
       "{left}".pad_start(6),
-      on_arrival(seen, cloud, 1).pad_end(9),
-      on_arrival(seen, cloud, 2).pad_end(10),
+      arrival_cell(seen, cloud, 1).pad_end(9),
+      arrival_cell(seen, cloud, 2).pad_end(10),
       if may_call { "{target.pad_end(8)}  or: call {cloud}" } else { "{target}" },
     ]
     lines.push("  {cells.join("  ")}")

@@ -2,6 +2,7 @@
 import ./clouds { Cloud }
 import ./day { Day, Event, Phase }
 import ./seats { Seat }
+import ./sky
 
 pub data View {
   seat: Seat,
@@ -29,6 +30,16 @@ pub fn of(today: Day) -> View {
 }
 
 pub fn View.is_last_turn(self) -> Bool { @turns_after < 3 }
+
+// What a cloud dropped now will be when it's offered this many turns later, if it ever is.
+pub fn View.on_arrival(self, cloud: Cloud, steps: Size) -> Cloud? {
+  if steps <= @turns_after { sky.after(cloud, steps) } else { none }
+}
+
+// Who this cloud will soak if it's left to drift, unless the day ends first.
+pub fn View.rain_target(self, cloud: Cloud) -> Seat? {
+  if clouds.highest - cloud.height <= @turns_after { sky.rains_on(cloud, @seat) } else { none }
+}
 
 // Two days look the same to a giant, however their pouches and the other two hands differ.
 pub proof fn hides_the_pouch_and_other_hands(a: Day, b: Day) {

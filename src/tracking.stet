@@ -1,0 +1,51 @@
+// What an attentive giant can work out about another's hand, from the moves that all can see.
+import ./clouds { Cloud, Kind }
+import ./day { Event }
+import ./seats { Seat }
+
+pub data Tells {
+  held: List<Cloud> = [],    // Taken from the sky, and not dropped since.
+  spurned: List<Kind> = [],  // Dropped, and not taken since.
+}
+
+pub fn tells_of(history: [Event], seat: Seat) -> Tells {
+  var tells = Tells {}
+  for event in history {
+    if event is :grabbed(who, cloud) and who == seat {
+      tells.held.push(cloud)
+      tells.spurned.retain(kind => kind != cloud.kind)
+    } else if event is :dropped(who, cloud) and who == seat {
+      if tells.held.has(cloud) { tells.held = day.without(tells.held, cloud) }
+      _ = tells.spurned.push_unique(cloud.kind)
+    }
+  }
+
+  tells
+}
+
+// How likely a cloud is to suit the front that a giant took another for, by the gap between them.
+table front_appeal(gap: Int) -> Int {
+  1    => 3
+  2    => 2
+  3    => 1
+  else => 0
+}
+
+const bank_appeal = 4
+
+// How much this giant seems to want a cloud, where 0 means that nothing suggests it.
+pub fn Tells.appetite(self, offered: Cloud) -> Int {
+  of_its_kind = if @spurned.has(offered.kind) {
+    0
+  } else {
+    @held.count(held => held.kind == offered.kind)
+  }
+
+  for_a_front = if @held.any(held => held.height == offered.height) {
+    0
+  } else {
+    @held.sum(held => front_appeal((held.height - offered.height).abs()))
+  }
+
+  of_its_kind * bank_appeal + for_a_front
+}
