@@ -1,8 +1,9 @@
 import arrays
-import ./helpers { cloud, pass, scattered, staged }
+import ./helpers { at_hour_four, cloud, pass, scattered }
 
 test "the forecast shows each hand and how its gloom adds up" {
-  var today = staged("B5 C6 H7 M8 F3 F10 F12 A1 V12", "S1 S3 S5 S7 V2 V4 V6 V8 V9", scattered, "F1")
+  var today =
+    at_hour_four("B5 C6 H7 M8 F3 F10 F12 A1 V12", "S1 S3 S5 S7 V2 V4 V6 V8 V9", scattered, "F1")
   today.play(:draw)
   today.play(:call(cloud("V12")))
   pass(edit today)

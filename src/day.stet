@@ -9,6 +9,9 @@ pub const hours = 10  // Each giant has one turn an hour.
 pub const dusk = hours * 3
 pub const most_to_call = 3  // The most unmatched weight with which a giant may call the forecast.
 
+// Without this wait, a lucky deal ends one day in five before the others have had a third turn.
+pub const first_hour_to_call = 4
+
 // A turn is two moves: a draw or a grab, and then a drop or a call.
 pub type Move = draw | grab(Cloud) | drop(Cloud) | call(Cloud)
 pub type Phase = picking | dropping | over
@@ -27,6 +30,7 @@ pub type Refusal =
   | must_drop
   | not_in_sky(Cloud)
   | not_in_hand(Cloud)
+  | too_early
   | already_called
   | too_heavy(Int)
 
@@ -67,6 +71,8 @@ pub fn Day.deal(pouch: [Cloud], first: Seat) -> Day {
   }
 }
 
+pub fn hour_of(turn: Int) -> Int { turn / 3 + 1 }
+
 pub fn Day.hand(self, seat: Seat) -> [Cloud] { @hands[Int(seat)] }
 
 pub fn Day.phase(self) -> Phase {
@@ -96,6 +102,7 @@ fn Day.refusal(self, move: Move) -> Refusal? {
     (:dropping, :drop(cloud) | :call(cloud)) if not hand.has(cloud) => :not_in_hand(cloud)
     (:dropping, :drop(_)) => none
     (:dropping, :call(cloud)) => {
+      if hour_of(@turn) < first_hour_to_call { return :too_early }
       if @caller is not none { return :already_called }
       weight = sets.unmatched_weight(without(hand, cloud))
       if weight <= most_to_call { none } else { :too_heavy(weight) }

@@ -1,5 +1,5 @@
 import random
-import ./helpers { cards, cloud, nearly, pass, scattered, staged }
+import ./helpers { at_hour_four, cards, cloud, nearly, pass, scattered, staged }
 
 test "a discard is a step heavier at each rival, who may take it as it is by then" {
   var today = staged(nearly, scattered, scattered, draws: "S2")
@@ -32,7 +32,7 @@ test "a turn is one pick and then one drop" {
 }
 
 test "a call needs 3 or less, and gives each rival one last turn" {
-  var today = staged("B5 C6 H7 M8 F1 F10 F12 A3 V4", nearly, scattered, draws: "F14")
+  var today = at_hour_four("B5 C6 H7 M8 F1 F10 F12 A3 V4", nearly, scattered, draws: "F14")
   today.play(:draw)
   expect today.play(:call(cloud("F14"))) fails :too_heavy(23)
   today.play(:call(cloud("V4")))
@@ -45,8 +45,15 @@ test "a call needs 3 or less, and gives each rival one last turn" {
   expect today.play(:draw) fails :day_is_over
 }
 
+test "nobody calls in the first three hours" {
+  var today = staged(nearly, nearly, nearly, draws: "F1")
+  for _ in 0..each(0..9) { pass(edit today) }
+  today.play(:draw)
+  expect today.play(:call(cloud("V11"))) fails :too_early
+}
+
 test "4 is too heavy to call" {
-  var today = staged("B6 C7 H8 M9 F1 F11 F12 A4 V14", scattered, scattered, draws: "F14")
+  var today = at_hour_four("B6 C7 H8 M9 F1 F11 F12 A4 V14", scattered, scattered, draws: "F14")
   today.play(:draw)
   expect today.play(:call(cloud("V14"))) fails :too_heavy(4)
 }

@@ -1,8 +1,8 @@
-import ./helpers { cloud, nearly, pass, scattered, staged }
+import ./helpers { at_hour_four, cloud, nearly, pass, scattered, staged }
 
 // You call with A1 unmatched, and both rivals then pass.
 fn gloom_after_your_call(groms: Str) -> List<Int> {
-  var today = staged(nearly, groms, scattered, draws: "F1")
+  var today = at_hour_four(nearly, groms, scattered, draws: "F1")
   today.play(:draw)
   today.play(:call(cloud("V11")))
   pass(edit today)

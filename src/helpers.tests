@@ -25,3 +25,10 @@ pub fn pass(edit today: Day) {
   today.play(:draw)
   today.play(:drop(drawn))
 }
+
+// The same as `staged`, after three hours in which everyone passes, so that calls are open.
+pub fn at_hour_four(yours: Str, groms: Str, huldas: Str, draws: Str) -> Day {
+  var today = staged(yours, groms, huldas, draws)
+  for _ in 0..9 { pass(edit today) }
+  today
+}

@@ -13,9 +13,9 @@ const draw_gain = 7 * point
 
 // Caution is what a giant will pay to deny one unit of a rival's appetite, and spite is what
 // they'll pay to aim a cloud's rain at a rival.
-table Temper | caution: Int | spite: Int {
-  stormy     | 4            | 15
-  wary       | 10           | 5
+table Temper | caution: Int | spite: Int | calls_with: Int {
+  stormy     | 4            | 15         | day.most_to_call
+  wary       | 10           | 5          | 1
 }
 
 fn temper_of(seat: Seat) -> Temper {
@@ -44,7 +44,7 @@ fn pick(seen: View) -> Move {
 }
 
 fn discard(seen: View) -> Move {
-  if seen.caller is none and best_call(seen) is some(cloud) { return :call(cloud) }
+  if seen.are_calls_open() and best_call(seen) is some(cloud) { return :call(cloud) }
   burdens = prospects.burdens(seen.hand, seen.is_last_turn())
   costs = List.filled_by(burdens.size, at => burdens[at] + cost_aloft(seen, seen.hand[at]))
   :drop(seen.hand[costs.find_min_by(cost => cost) else panic("a hand isn't empty")])
@@ -69,9 +69,9 @@ fn cost_aloft(seen: View, cloud: Cloud) -> Int {
   if target == seen.seat { cost + forecast.per_soaking * point } else { cost - temper.spite }
 }
 
-// The cloud to drop with a call, if the hand is light enough for one.
+// The cloud to drop with a call, if the hand is light enough for this giant's nerve.
 fn best_call(seen: View) -> Cloud? {
   weights = prospects.burdens(seen.hand, is_last_turn: true)
   at = try weights.find_min_by(weight => weight)
-  if weights[at] <= day.most_to_call * point { seen.hand[at] } else { none }
+  if weights[at] <= temper_of(seen.seat).calls_with * point { seen.hand[at] } else { none }
 }

@@ -1,15 +1,14 @@
 import random
 import ./day { Day, Event }
-import ./helpers { cards, cloud, nearly, scattered, staged }
+import ./helpers { at_hour_four, cards, cloud, nearly, pass, scattered, staged }
 import ./seats { Seat }
 
 fn next_move(today: Day) -> Move { choose(view.of(today)) }
 
 test "a rival takes the cloud that finishes a set, and calls" {
-  var today = staged(scattered, nearly, scattered, draws: "F1")
-  today.play(:draw)
-  today.play(:drop(cloud("F1")))
-  expect next_move(today) == :grab(cloud("F2"))
+  var today = at_hour_four(scattered, nearly, scattered, draws: "F1")
+  pass(edit today)
+  expect next_move(today) == :grab(cloud("F11"))
   today.play(next_move(today))
   expect next_move(today) == :call(cloud("V11"))
 }
@@ -30,8 +29,8 @@ fn choice_between(strays: Str, seat: Seat, history: [Event]) -> Move {
     hand: cards("B1 B1 B1 B1 C14 C14 C14 C14 {strays}"),
     sky: [],
     phase: :dropping,
-    turn: 4,
-    turns_after: 25,
+    turn: 10,
+    turns_after: 19,
     caller: none,
     history,
   })
@@ -51,6 +50,12 @@ test "a rival judges a cloud by the height at which it will reach you" {
 
   // From Grom, V7 would be the 9, and F8 a 10.
   expect choice_between("F8 V7", :grom, took) == :drop(cloud("V7"))
+}
+
+test "Grom calls with 3, where Hulda waits for 1" {
+  expect choice_between("F3 V7", :grom, []) == :call(cloud("V7"))
+  expect choice_between("F3 V7", :hulda, []) == :drop(cloud("V7"))
+  expect choice_between("F1 V7", :hulda, []) == :call(cloud("V7"))
 }
 
 test "a rival would rather soak another giant than itself" {

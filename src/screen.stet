@@ -87,7 +87,7 @@ fn drop_table(seen: View, arrangement: Arrangement) -> List<Text> {
   var lines: List<Text> = ["  Drop  leaves  Grom sees  Hulda sees  rains on"]
   for cloud in Set.of(seen.hand.sorted_by(cloud => (cloud.height, Int(cloud.kind)))) {
     left = sets.unmatched_weight(day.without(seen.hand, cloud))
-    may_call = seen.caller is none and left <= day.most_to_call
+    may_call = seen.are_calls_open() and left <= day.most_to_call
     if not (may_call or loose.is_empty() or loose.has(cloud)) { continue }
     target = if seen.rain_target(cloud) is some(seat) { name(seat) } else { "-" }
     cells = [
@@ -114,7 +114,7 @@ pub fn table_for(seen: View) -> List<Text> {
   hour = if seen.is_last_turn() {
     "Your last turn"
   } else {
-    "Hour {seen.turn / 3 + 1} of {day.hours}"
+    "Hour {day.hour_of(seen.turn)} of {day.hours}"
   }
 
   ["", hour, sky_row(seen)] + hand + [question(seen)]
@@ -136,6 +136,7 @@ pub fn refusal(reason: Refusal) -> Text {
     :must_drop => "You have your cloud for this turn. Now drop one."
     :not_in_sky(cloud) => "There's no {cloud} in the sky. Clouds thicken, so go by the Sky row."
     :not_in_hand(cloud) => "You aren't holding {cloud}."
+    :too_early => "It's too early. Nobody calls the forecast before hour {day.first_hour_to_call}."
     :already_called => "The forecast has been called already. Just drop a cloud."
     :too_heavy(weight) =>
       "That leaves a loose weight of {weight}, and a call needs {day.most_to_call} or less."

@@ -1,5 +1,5 @@
 import ./day { Day }
-import ./helpers { cloud, nearly, pass, scattered, staged }
+import ./helpers { at_hour_four, cloud, nearly, pass, scattered, staged }
 
 fn shown(today: Day) -> Text { table_for(view.of(today)).join("\n") }
 
@@ -32,8 +32,12 @@ test "before a drop, it shows where each loose cloud would go" {
     """)
 }
 
-test "it points out a call" {
-  var today = staged(nearly, scattered, scattered, draws: "F1")
+test "it points out a call, once calls are open" {
+  var early = staged(nearly, scattered, scattered, draws: "F1")
+  early.play(:draw)
+  expect not shown(early).contains("call")
+
+  var today = at_hour_four(nearly, scattered, scattered, draws: "F1")
   today.play(:draw)
   expect shown(today).contains("Grom      or: call V11\n")
   expect shown(today).count("call") == 1

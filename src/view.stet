@@ -31,6 +31,10 @@ pub fn of(today: Day) -> View {
 
 pub fn View.is_last_turn(self) -> Bool { @turns_after < 3 }
 
+pub fn View.are_calls_open(self) -> Bool {
+  @caller is none and day.hour_of(@turn) >= day.first_hour_to_call
+}
+
 // What a cloud dropped now will be when it's offered this many turns later, if it ever is.
 pub fn View.on_arrival(self, cloud: Cloud, steps: Size) -> Cloud? {
   if steps <= @turns_after { sky.after(cloud, steps) } else { none }
