@@ -2,7 +2,7 @@
 import ./clouds
 import ./day { Move, Phase }
 
-pub type Command = play(Move) | look | help | quit
+pub type Command = play(Move) | look | hint | rules | help | quit
 
 pub const help = """
     draw      take the top cloud of the pouch (or just d)
@@ -10,8 +10,20 @@ pub const help = """
     drop F7   let a cloud go, which ends your turn (or just F7)
     call F7   drop it, and call the forecast
     look      show the table again
+    hint      ask what an old giant would do
+    rules     how to play
     quit      leave the game
   """
+
+// The line that asks for a move.
+pub fn line_for(move: Move) -> Text {
+  match move {
+    :draw => "draw"
+    :grab(cloud) => "take {cloud}"
+    :drop(cloud) => "drop {cloud}"
+    :call(cloud) => "call {cloud}"
+  }
+}
 
 // A cloud's name by itself takes it or drops it, whichever is due.
 pub fn parse(line: Str, phase: Phase) -> Command? {
@@ -19,6 +31,8 @@ pub fn parse(line: Str, phase: Phase) -> Command? {
   match lower.words().list() {
     [] | ["look"] => :look
     ["help" | "?"] => :help
+    ["hint"] => :hint
+    ["rules"] => :rules
     ["quit"] => :quit
     ["draw" | "d"] => :play(:draw)
     ["take", name] => :play(:grab(try clouds.parse(name)))

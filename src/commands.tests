@@ -13,3 +13,7 @@ test parse {
   "drop F7 F8", :dropping  => none
   "take nothing", :picking => none
 }
+
+test "a move's line reads back" (move: Move, phase: Phase) {
+  expect parse(line_for(move), phase) == :play(move)
+}

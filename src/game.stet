@@ -6,6 +6,7 @@ import ./clouds
 import ./commands
 import ./day { Day, Move }
 import ./forecast
+import ./guide
 import ./rivals
 import ./screen
 import ./seats { Seat }
@@ -31,7 +32,9 @@ fn deal(seed: u64, number: Days) -> Day {
   Day.deal(pouch, seats.after(:you, (number - 1) % 3))
 }
 
-pub fn Game.opening(self) -> List<Text> { @dawn() + screen.table_for(view.of(@today)) }
+pub fn Game.opening(self) -> List<Text> {
+  [guide.welcome()] + @dawn() + screen.table_for(view.of(@today))
+}
 
 fn Game.dawn(self) -> List<Text> {
   ["", "=== Day {@number} of {@days}. {screen.does(@today.sky.over, "lead")}. ==="]
@@ -47,6 +50,8 @@ pub fn Game.respond(edit self, line: Str) -> List<Text> {
   match command {
     :play(move) => @play(move) catch reason { [screen.refusal(reason), screen.question(seen)] }
     :look => screen.table_for(seen)
+    :hint => ["The wind whispers: {commands.line_for(rivals.choose(seen))}", screen.question(seen)]
+    :rules => [guide.rules(), screen.question(seen)]
     :help => [commands.help, screen.question(seen)]
     :quit => {
       @is_over = true

@@ -1,18 +1,10 @@
-fn line_for(move: Move) -> Text {
-  match move {
-    :draw => "draw"
-    :grab(cloud) => "take {cloud}"
-    :drop(cloud) => "drop {cloud}"
-    :call(cloud) => "call {cloud}"
-  }
-}
-
-// Plays the player's seat as a rival would, and returns all that's printed.
+// Follows every hint, and returns all that's printed.
 fn play_out(edit game: Game) -> List<Text> {
   var lines = game.opening()
   while not game.is_over {
     expect game.today.sky.over == :you
-    lines.append(game.respond(line_for(rivals.choose(view.of(game.today)))))
+    hint = game.respond("hint")[0]
+    lines.append(game.respond(hint.trim_prefix("The wind whispers: ")))
   }
 
   lines
@@ -43,7 +35,8 @@ test "a refused line, or a question, changes nothing" {
   if has_drawn { _ = game.respond("draw") }
   before = copy game
   out_of_order = if has_drawn { "draw" } else { "drop A2" }
-  line = each(out_of_order, "take A2", "drop F14", "call A2", "F14", "puff", "", "help")
+  line =
+    each(out_of_order, "take A2", "drop F14", "call A2", "F14", "puff", "", "help", "hint", "rules")
   expect game.respond(line).last() == screen.question(view.of(game.today))
   expect game == before
 }

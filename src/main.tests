@@ -18,6 +18,14 @@ test "nothing is read after quit" with scenarios {
   })
 }
 
+test "the rules and the help fit 80 columns" with scenarios {
+  with_tool(() => {
+    printed = run_command("--seed 1", input: "rules\nhelp\n").stdout
+    expect printed.contains("\nCALLING ") and printed.contains("\n  call F7 ")
+    expect printed.lines().all(line => line.size <= 80)
+  })
+}
+
 test "a wrong option is refused" with scenarios {
   with_tool(() => {
     run = run_command(each("--days 0", "--days x", "--seed -1", "extra"))

@@ -3,6 +3,7 @@ import ./clouds { Cloud, Kind }
 import ./day { Event, Move, Refusal }
 import ./seats { Seat }
 import ./sets { Arrangement }
+import ./tracking
 import ./view { View }
 
 // The name as it stands in the middle of a sentence.
@@ -77,6 +78,14 @@ fn sky_row(seen: View) -> Text {
   row("Sky", if drifting.is_empty() { "clear" } else { drifting.join("  ") })
 }
 
+// The player is reminded of what the rivals remember of each other.
+fn holding_rows(seen: View) -> List<Text> {
+  [Seat.grom, :hulda].filter_map(seat => {
+    held = tracking.tells_of(seen.history, seat).held
+    if held.is_empty() { none } else { row(seat.title, "took and holds {by_height(held)}") }
+  })
+}
+
 fn arrival_cell(seen: View, cloud: Cloud, steps: Size) -> Text {
   if seen.on_arrival(cloud, steps) is some(later) { "{later}" } else { "-" }
 }
@@ -117,7 +126,7 @@ pub fn table_for(seen: View) -> List<Text> {
     "Hour {day.hour_of(seen.turn)} of {day.hours}"
   }
 
-  ["", hour, sky_row(seen)] + hand + [question(seen)]
+  ["", hour] + holding_rows(seen) + [sky_row(seen)] + hand + [question(seen)]
 }
 
 pub fn question(seen: View) -> Text {

@@ -17,6 +17,15 @@ test "before a pick, the table shows the sky and the best arrangement" {
     """
 }
 
+test "it shows what a rival took from the sky" {
+  var today = staged(nearly, scattered, scattered, draws: "S2")
+  pass(edit today)
+  today.play(:grab(cloud("S3")))
+  today.play(:drop(cloud("A1")))
+  pass(edit today)
+  expect shown(today).starts_with("\nHour 2 of 10\n  Grom     took and holds S3\n  Sky ")
+}
+
 test "before a drop, it shows where each loose cloud would go" {
   var today = staged(nearly, scattered, scattered, draws: "S14")
   today.play(:draw)
