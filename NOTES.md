@@ -4,11 +4,13 @@
 SPEC.md is a short brief, so these were decided here. The owner may want them otherwise.
 
 - **What is a front?** The brief asks only for rising height, so a front may mix kinds, and a bank
-  may mix heights. Sets of three then come so easily that a day lasts two rounds, so a set takes four.
+  may mix heights. Sets of three then come so easily that a day lasts two rounds, so a set
+  takes four.
 - **What does thickening change?** A cloud's height, which is also its weight. Its kind stays.
 - **Which way do clouds drift?** With the turn, so they always hang over the giant who is to play.
   With three seats, clouds that drifted the other way could only be taken by whoever dropped them.
 - **Does rain matter?** The brief doesn't say. Here it soaks the giant below, and costs them points.
+- **What closes a day?** A giant calls the forecast, as a rummy player knocks, or else dusk falls.
 - **Who plays?** One person, against two giants that the program plays.
 
 ## Rules that must always hold
@@ -20,3 +22,20 @@ SPEC.md is a short brief, so these were decided here. The owner may want them ot
 5. My rivals play by my rules, and never see my hand or the pouch.
 6. A line that the game refuses costs me nothing.
 7. Every day ends, however anyone plays.
+
+## Other rules that a player would notice
+The game's `rules` command gives the deck and the scoring. Besides those:
+- The pouch has one cloud of each of 8 kinds at each height from 1 to 12, and a hand has 9.
+- A cloud rains on the seat that it drifts to when it would pass 14. A soaking is 2 gloom.
+- The sky also drifts after a day's last turn, so rain can fall then.
+- A cloud that's taken stops thickening, and keeps its height. So a hand may hold two equal clouds,
+  which are separate cards.
+- You may drop the cloud that you've just taken.
+- Fronts don't wrap round from 14 to 1.
+- A right call is -5 gloom, and a wrong one +10. It's wrong only if a rival ends with strictly less
+  loose weight. Rain doesn't count toward that.
+- With no call, a day ends after 10 hours. A call always gives both rivals a turn, even after that.
+- The lead passes from you to Grom to Hulda, a day at a time, and an hour begins with the leader.
+- Giants who tie for the least gloom share the win.
+- A seed and a day's number fix that day's deal, however earlier days were played.
+- Commands ignore case, an empty line is `look`, and the end of the input is `quit`. Nothing is saved.

@@ -1,14 +1,14 @@
 // The cloud cards.
 
-pub table Kind | letter: Str | plural: Str {
-  anvil        | "A"         | "anvils"
-  billow       | "B"         | "billows"
-  curl         | "C"         | "curls"
-  fleece       | "F"         | "fleeces"
-  haze         | "H"         | "hazes"
-  mackerel     | "M"         | "mackerels"
-  scud         | "S"         | "scuds"
-  veil         | "V"         | "veils"
+pub table Kind | letter: Str {
+  anvil        | "A"
+  billow       | "B"
+  curl         | "C"
+  fleece       | "F"
+  haze         | "H"
+  mackerel     | "M"
+  scud         | "S"
+  veil         | "V"
 }
 
 // A pipe puffs nothing higher than this. Higher clouds only come from drifting.

@@ -8,8 +8,7 @@ import ./sky
 import ./tracking
 import ./view { View }
 
-// What a draw from the pouch is expected to gain. A cloud in the sky has to beat it.
-const draw_gain = 7 * point
+const soaking = forecast.per_soaking * point
 
 // Caution is what a giant will pay to deny one unit of a rival's appetite, and spite is what
 // they'll pay to aim a cloud's rain at a rival.
@@ -28,13 +27,18 @@ pub fn choose(seen: View) -> Move uses nothing {
   if seen.phase is :picking { pick(seen) } else { discard(seen) }
 }
 
+// What a draw is expected to gain, which a cloud in the sky has to beat. A light hand has less to
+// gain.
+fn draw_gain(burden: Int) -> Int { min(7 * point, burden / 3) }
+
 fn pick(seen: View) -> Move {
-  var choice = Move.draw, best_gain = draw_gain
+  var choice = Move.draw, best_gain = 0
   for cloud in seen.sky {
     burdens = prospects.burdens(copy seen.hand + [cloud], seen.is_last_turn())
     as_it_is = burdens[seen.hand.size]
-    gain = as_it_is - (burdens.min() else panic("a hand isn't empty"))
-    if gain > best_gain {
+    at_best = burdens.min() else panic("a hand isn't empty")
+    gain = as_it_is - at_best + if soon_soaks(seen, cloud) == seen.seat { soaking } else { 0 }
+    if gain > max(best_gain, draw_gain(as_it_is)) {
       choice = :grab(cloud)
       best_gain = gain
     }
@@ -62,11 +66,13 @@ fn cost_aloft(seen: View, cloud: Cloud) -> Int {
     }
   }
 
-  target = seen.rain_target(cloud) else return cost
+  target = soon_soaks(seen, cloud) else return cost
+  if target == seen.seat { cost + soaking } else { cost - temper.spite }
+}
 
-  // A low cloud has far to go, and is likely to be taken or to outlast the day.
-  if sky.after(cloud, 6) is not none { return cost }
-  if target == seen.seat { cost + forecast.per_soaking * point } else { cost - temper.spite }
+// A low cloud has far to go, and is likely to be taken or to outlast the day, so it's no threat.
+fn soon_soaks(seen: View, cloud: Cloud) -> Seat? {
+  if sky.after(cloud, 6) is none { seen.rain_target(cloud) } else { none }
 }
 
 // The cloud to drop with a call, if the hand is light enough for this giant's nerve.

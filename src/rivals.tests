@@ -8,9 +8,13 @@ fn next_move(today: Day) -> Move { choose(view.of(today)) }
 test "a rival takes the cloud that finishes a set, and calls" {
   var today = at_hour_four(scattered, nearly, scattered, draws: "F1")
   pass(edit today)
-  expect next_move(today) == :grab(cloud("F11"))
+
+  // Any of the fleeces aloft would do, and F9 is the one that's due to soak Grom.
+  expect next_move(today) == :grab(cloud("F9"))
   today.play(next_move(today))
-  expect next_move(today) == :call(cloud("V11"))
+
+  // F9 F10 V11 F12 is now a front, so this leaves only A1.
+  expect next_move(today) == :call(cloud("F3"))
 }
 
 test "a rival leaves a useless cloud, and drops its heaviest stray" {
@@ -60,6 +64,37 @@ test "Grom calls with 3, where Hulda waits for 1" {
 
 test "a rival would rather soak another giant than itself" {
   expect choice_between("F12 V11", each(Seat.grom, :hulda), []) == :drop(cloud("V11"))
+}
+
+test "the threat of a soaking tips a rival into taking a cloud" {
+  // Either cloud would complete a bank, and save as much as the other. Only the 12 is due on Grom.
+  seen = View {
+    seat: :grom,
+    hand: cards("B1 B1 B1 B1 B1 C2 C5 C8 V8"),
+    sky: cards("C11 C12"),
+    phase: :picking,
+    turn: 10,
+    turns_after: 19,
+    caller: none,
+    history: [],
+  }
+
+  expect choose(seen) == :grab(cloud("C12"))
+}
+
+test "on its last turn, a rival takes a cloud that clears even a light hand" {
+  seen = View {
+    seat: :hulda,
+    hand: cards("B1 B1 B1 B1 C8 C11 C13 C14 V4"),
+    sky: cards("C7"),
+    phase: :picking,
+    turn: 11,
+    turns_after: 0,
+    caller: :you,
+    history: [],
+  }
+
+  expect choose(seen) == :grab(cloud("C7"))
 }
 
 test "every move that a rival chooses is allowed" (seed: u64, first: Seat) {

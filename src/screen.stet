@@ -72,7 +72,7 @@ pub fn layout(hand: [Cloud], arrangement: Arrangement) -> List<Text> {
 
 fn sky_row(seen: View) -> Text {
   drifting = seen.sky.sorted_by(cloud => cloud.height).map(cloud => {
-    if seen.rain_target(cloud) == seen.seat { "{cloud} (will soak you)" } else { "{cloud}" }
+    if seen.rain_target(cloud) == seen.seat { "{cloud} (due to soak you)" } else { "{cloud}" }
   })
 
   row("Sky", if drifting.is_empty() { "clear" } else { drifting.join("  ") })
@@ -120,12 +120,8 @@ pub fn table_for(seen: View) -> List<Text> {
     return hand + drop_table(seen, arrangement) + [question(seen)]
   }
 
-  hour = if seen.is_last_turn() {
-    "Your last turn"
-  } else {
-    "Hour {day.hour_of(seen.turn)} of {day.hours}"
-  }
-
+  ending = if seen.is_last_turn() { ": your last turn" } else { " of {day.hours}" }
+  hour = "Hour {day.hour_of(seen.turn)}{ending}"
   ["", hour] + holding_rows(seen) + [sky_row(seen)] + hand + [question(seen)]
 }
 

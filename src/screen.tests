@@ -9,7 +9,7 @@ test "before a pick, the table shows the sky and the best arrangement" {
   expect shown(today) == """
 
     Hour 2 of 10
-      Sky      S10  S11  S12 (will soak you)
+      Sky      S10  S11  S12 (due to soak you)
       Front    B5 C6 H7 M8
       Loose    A1 F3 F10 V11 F12  (weight 37)
       By kind  A1 | B5 | C6 | F3 F10 F12 | H7 | M8 | V11
@@ -55,7 +55,7 @@ test "it points out a call, once calls are open" {
 test "it foretells nothing after the day's end" {
   var today = staged(nearly, scattered, scattered, draws: "S14")
   for _ in 0..27 { pass(edit today) }
-  expect shown(today).starts_with("\nYour last turn\n")
+  expect shown(today).starts_with("\nHour 10: your last turn\n")
   today.play(:draw)
   expect shown(today).contains("V12        V13         -\n")
   expect shown(today).contains("F13        F14         you\n")
