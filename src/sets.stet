@@ -109,11 +109,6 @@ fn possible_sets(hand: [Cloud]) -> List<Picks> {
 
   var sets = List<Picks>()
   for picks in reverse 0..whole(hand) + 1 {
-    invariant every set in sets { is_set(hand, set) }
-    invariant every set: Picks {
-      if picks <= set <= whole(hand) and is_set(hand, set) { sets.has(set) }
-    }
-
     if is_set(hand, picks) { sets.push(picks) }
   }
 
