@@ -1,4 +1,3 @@
-import arrays
 import ./helpers { at_hour_four, cloud, pass, scattered }
 
 test "the forecast shows each hand and how its gloom adds up" {
@@ -8,7 +7,7 @@ test "the forecast shows each hand and how its gloom adds up" {
   today.play(:call(cloud("V12")))
   pass(edit today)
   pass(edit today)
-  scores = arrays.map([Seat.you, :grom, :hulda], seat => forecast.score(today, seat))
+  scores = forecast.scores(today)
   expect forecast_for(today, scores).join("\n") == """
 
     THE FORECAST

@@ -39,6 +39,13 @@ pub fn score(today: Day, seat: Seat) -> Score {
   }
 }
 
+// In the order of the seats.
+pub fn scores(today: Day) -> [Score; 3] {
+  claim every seat: Seat { result[Int(seat)] == score(today, seat) }
+
+  [score(today, :you), score(today, :grom), score(today, :hulda)]
+}
+
 // A call says that no hand will be lighter, so a tie bears it out. Rain doesn't count here.
 fn call_score(today: Day, callers_weight: Int) -> Int {
   is_beaten = Seat.all.any(seat => sets.unmatched_weight(today.hand(seat)) < callers_weight)

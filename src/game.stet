@@ -1,5 +1,4 @@
 // A whole game, as a function from the player's lines to the table's replies.
-import arrays
 import random
 import ./bulletin
 import ./clouds
@@ -9,7 +8,7 @@ import ./forecast
 import ./guide
 import ./rivals
 import ./screen
-import ./seats { Seat }
+import ./seats
 import ./view
 
 pub type Days = Int where it >= 1, "must be at least 1"
@@ -91,7 +90,7 @@ fn rivals_play(edit today: Day) -> List<Text> {
 
 // Scores the day, and then deals the next one or names the winner.
 fn Game.close_day(edit self) -> List<Text> {
-  scores = arrays.map([Seat.you, :grom, :hulda], seat => forecast.score(@today, seat))
+  scores = forecast.scores(@today)
   for at, score in scores { @gloom[at] += score.gloom() }
   lines = bulletin.forecast_for(@today, scores) + ["", bulletin.standings(@gloom)]
   if @number == @days {
