@@ -43,8 +43,9 @@ Your hand is arranged for you, and before each drop you're shown where it would 
   clouds in the pouch, the hands, the sky and the puddles never changes.
 - The view from a seat doesn't depend on the pouch or on the other hands. A rival's choice is a
   function of that view alone.
-- A refused move changes nothing. On your turn you can always draw, and then drop any cloud you hold.
-- No day has more than 32 turns.
+- A refused move changes nothing. A draw that starts a turn is never refused, and nor is then
+  dropping any cloud that you hold.
+- No day has more than 32 turns, and the pouch has a cloud for each.
 - Only the caller gains or loses by a call, and the winners are those with the least gloom.
 
 ## What's only tested
