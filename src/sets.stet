@@ -12,20 +12,44 @@ pub type Picks = u16
 
 pub data Arrangement { sets: List<Picks>, loose: Picks }
 
+// Four or more of one kind.
+spec fn makes_a_bank(cards: [Cloud]) -> Bool {
+  cards.size >= 4 and every a in cards {
+    every b in cards { a.kind == b.kind }
+  }
+}
+
+// Four or more heights in a row.
+spec fn makes_a_front(cards: [Cloud]) -> Bool {
+  cards.size >= 4 and any lowest in cards { rises_from(cards, lowest.height) }
+}
+
+// There's a card at each height from this one up, for as many heights as there are cards.
+spec fn rises_from(cards: [Cloud], low: Int) -> Bool {
+  every height in low..low + cards.size { cards.any(cloud => cloud.height == height) }
+}
+
 pub fn is_bank(cards: [Cloud]) -> Bool {
-  claim result
-    == (cards.size >= 4 and every a in cards {
-      every b in cards { a.kind == b.kind }
-    })
+  claim result == makes_a_bank(cards)
 
   cards.size >= smallest_set and cards.all(cloud => cloud.kind == cards[0].kind)
 }
 
 // The cards may come in any order. When n heights all differ, and by less than n, they have no gap.
 pub fn is_front(cards: [Cloud]) -> Bool {
-  cards.size >= smallest_set and every i in 0..cards.size {
+  claim result == makes_a_front(cards)
+
+  if cards.size < smallest_set { return false }
+  has_no_gap = every i in 0..cards.size {
     every j in 0..i { 0 < (cards[i].height - cards[j].height).abs() < cards.size }
   }
+
+  prove if has_no_gap { are_close(cards) }
+  prove if are_close(cards) { has_no_gap }
+  proof if has_no_gap { close_heights_are_in_a_row(cards) }
+  proof heights_in_a_row_are_close(cards)
+  prove if has_no_gap { makes_a_front(cards) }
+  has_no_gap
 }
 
 pub fn is_picked(picks: Picks, at: Int) -> Bool { 0 <= at < 16 and ((picks >> at) & 1) == 1 }
@@ -42,14 +66,23 @@ pub fn picked(hand: [Cloud], picks: Picks) -> List<Cloud> {
 }
 
 pub fn is_set(hand: [Cloud], picks: Picks) -> Bool {
+  claim result == (makes_a_bank(picked(hand, picks)) or makes_a_front(picked(hand, picks)))
+
   cards = picked(hand, picks)
   is_bank(cards) or is_front(cards)
 }
 
-pub fn weight(hand: [Cloud], picks: Picks) -> Int { picked(hand, picks).sum(cloud => cloud.height) }
+pub fn weight(hand: [Cloud], picks: Picks) -> Int {
+  claim result
+    == range_list(0, hand.size).sum(at => if is_picked(picks, at) { hand[at].height } else { 0 })
+
+  picked(hand, picks).sum(cloud => cloud.height)
+}
 
 pub fn whole(hand: [Cloud]) -> Picks {
   require hand.size <= largest_hand
+
+  claim every at in 0..16 { is_picked(result, at) == (at < hand.size) }
 
   (u16(1) << hand.size) - 1
 }
@@ -97,6 +130,15 @@ pub fn arrange(hand: [Cloud]) -> Arrangement {
 
 pub fn unmatched_weight(hand: [Cloud]) -> Int {
   require hand.size <= largest_hand
+
+  // Some way to lay sets down leaves this much, and no way leaves less.
+  claim any best: List<Picks> {
+    can_lay(hand, whole(hand), best) and result == weight(hand, left_over(whole(hand), best))
+  }
+
+  claim every other: List<Picks> {
+    if can_lay(hand, whole(hand), other) { result <= weight(hand, left_over(whole(hand), other)) }
+  }
 
   weight(hand, arrange(hand).loose)
 }
@@ -170,4 +212,44 @@ proof fn only_sets_are_laid(hand: [Cloud], free: Picks, sets: [Picks]) {
   claim every set in sets { is_set(hand, set) }
 
   if sets.size > 0 { only_sets_are_laid(hand, free & ~sets[0], sets[1..]) }
+}
+
+spec fn are_close(cards: [Cloud]) -> Bool {
+  every i in 0..cards.size {
+    every j in 0..i {
+      cards[i].height != cards[j].height
+        and -cards.size < cards[i].height - cards[j].height < cards.size
+    }
+  }
+}
+
+proof fn close_heights_are_in_a_row(cards: [Cloud]) {
+  require cards.size >= 4, are_close(cards)
+
+  claim makes_a_front(cards)
+
+  if cards.min_by(cloud => cloud.height) is some(lowest) {
+    pigeonhole_in_range(cards, cloud => cloud.height, lowest.height, lowest.height + cards.size)
+    prove rises_from(cards, lowest.height)
+  }
+}
+
+proof fn heights_in_a_row_are_close(cards: [Cloud]) {
+  claim if makes_a_front(cards) { are_close(cards) }
+
+  if cards.first_where(cloud => rises_from(cards, cloud.height)) is some(lowest) {
+    heights = cards.map(cloud => cloud.height)
+    row = range_list(lowest.height, lowest.height + cards.size)
+    prove every i in 0..row.size { row[i] == lowest.height + i }
+    prove row.all_distinct(height => height)
+    prove every height in row { heights.has(height) } by {
+      prove cards.any(cloud => cloud.height == height)
+      if cards.find_where(cloud => cloud.height == height) is some(at) {
+        prove heights[at] == height
+      }
+    }
+
+    pigeonhole(row, height => height, heights)
+    prove every i in 0..cards.size { lowest.height <= heights[i] < lowest.height + cards.size }
+  }
 }

@@ -65,3 +65,20 @@ test "the least weight agrees with trying every way" (drawn: [(FewKinds, FewHeig
   hand = drawn.map(((kind, height)) => Cloud { kind: clouds.Kind.all[kind], height })
   expect unmatched_weight(hand) == plain_least(hand, [], [])
 }
+
+test "so does that of ten high clouds" (drawn: [(FewKinds, FewHeights); 10]) {
+  hand = drawn.map(((kind, depth)) => Cloud { kind: clouds.Kind.all[7 - kind], height: 15 - depth })
+  expect unmatched_weight(hand) == plain_least(hand, [], [])
+}
+
+test "and that of any nine clouds" (hand: [Cloud; 9]) {
+  expect unmatched_weight(hand) == plain_least(hand, [], [])
+}
+
+test "every choice of heights is a front just if it's four or more in a row" {
+  ladder = cards("A7 B14 C1 F8 H3 M12 S5 V10 A2 B9 C13 F4 H11 M6")
+  for picks in 0..u16(1) << 14 {
+    pile = picked(ladder, picks)
+    expect is_front(pile) == is_plainly_a_set(pile)
+  }
+}
