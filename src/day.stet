@@ -54,11 +54,29 @@ pub type Day {
   claim not @has_picked or @turn < @ends_at
   claim @pouch.size + @turn + Int(@has_picked) >= dusk + 2
 
+  // Nobody is soaked by a cloud that could still have thickened.
+  claim every puddle in @puddles {
+    every cloud in puddle { cloud.height == 14 }
+  }
+
+  // Nobody's day is cut short. Each giant has at least four turns, and one of them after a rival's
+  // call. The caller doesn't play again.
+  claim if @caller is some(caller) {
+    @ends_at >= 12
+      and @ends_at - @turn <= 2
+      and (Int(@sky.over) + @ends_at - @turn) % 3 == Int(caller)
+  } else {
+    @ends_at == 30
+  }
+
 // Deals from the front of the pouch. Draws come from its back.
 pub fn Day.deal(pouch: [Cloud], first: Seat) -> Day {
   require pouch.size >= 3 * hand_size + dusk + 2
 
   claim result.hands[0] + result.hands[1] + result.hands[2] + result.pouch == pouch
+  claim result.sky.over == first and result.sky.drifting.size == 0
+  claim every puddle in result.puddles { puddle.size == 0 }
+  claim result.turn == 0 and not result.has_picked and result.caller is none
 
   Day {
     hands: [
@@ -73,9 +91,15 @@ pub fn Day.deal(pouch: [Cloud], first: Seat) -> Day {
 
 pub fn hour_of(turn: Int) -> Int { turn / 3 + 1 }
 
-pub fn Day.hand(self, seat: Seat) -> [Cloud] { @hands[Int(seat)] }
+pub fn Day.hand(self, seat: Seat) -> [Cloud] {
+  claim result == @hands[Int(seat)]
+
+  @hands[Int(seat)]
+}
 
 pub fn Day.phase(self) -> Phase {
+  claim (result is :over) == (@turn == @ends_at) and (result is :dropping) == @has_picked
+
   if @has_picked { :dropping } else if @turn < @ends_at { :picking } else { :over }
 }
 
@@ -110,9 +134,28 @@ fn Day.refusal(self, move: Move) -> Refusal? {
   }
 }
 
+// The moves that the rules allow. They're the same for all three giants.
+pub spec fn Day.allows(self, move: Move) -> Bool {
+  held = @hands[Int(@sky.over)]
+  @turn < @ends_at and match move {
+    :draw => not @has_picked
+    :grab(cloud) => not @has_picked and @sky.drifting.has(cloud)
+    :drop(cloud) => @has_picked and held.has(cloud)
+
+    // The first three hours are nine turns.
+    :call(cloud) => @has_picked
+      and held.has(cloud)
+      and @turn >= 9
+      and @caller is none
+      and sets.unmatched_weight(without(held, cloud)) <= 3
+  }
+}
+
 // Makes a move for the giant whose turn it is.
 pub fn Day.play(edit self, move: Move) {
   claim if fails { identical(self, old self) }
+
+  claim succeeds == (old self).allows(move)
 
   // A giant is never stuck.
   claim if (old self).phase() is :picking and move is :draw { succeeds }
@@ -152,6 +195,23 @@ pub fn Day.play(edit self, move: Move) {
     }
   }
 
+  // As a turn ends, each 14 in the sky rains, even one just dropped, on the giant who plays next.
+  claim every seat: Seat {
+    before = old @puddles[Int(seat)]
+    if succeeds and move is :drop(cloud) | :call(cloud) and seat == @sky.over {
+      @puddles[Int(seat)] == before + heaviest(old @sky.drifting + [cloud])
+    } else {
+      @puddles[Int(seat)] == before
+    }
+  }
+
+  // Only a call moves the day's end, and it leaves one turn for each rival.
+  claim if succeeds and move is :call(_) {
+    @caller == mover and @ends_at == @turn + 2
+  } else {
+    @caller == old @caller and @ends_at == old @ends_at
+  }
+
   claim @cloud_count() == (old self).cloud_count()
 
   if @refusal(move) is some(reason) { fail reason }
@@ -176,7 +236,7 @@ pub fn Day.play(edit self, move: Move) {
 
 fn Day.end_turn(edit self, cloud: Cloud, is_call: Bool) {
   proved require @has_picked and @hand(@sky.over).has(cloud)
-  proved require not is_call or @caller is none
+  proved require not is_call or (@caller is none and @turn >= 9)
 
   seat = @sky.over
   @hands[Int(seat)] = without(@hands[Int(seat)], cloud)
@@ -194,6 +254,8 @@ fn Day.end_turn(edit self, cloud: Cloud, is_call: Bool) {
   @puddles[Int(@sky.over)].extend(rain)
   for fallen in rain { @history.push(:rained(@sky.over, fallen)) }
 }
+
+spec fn heaviest(aloft: [Cloud]) -> [Cloud] { aloft.filter(cloud => cloud.height == 14) }
 
 pub spec fn Day.cloud_count(self) -> Int {
   held = @hands[0].size + @hands[1].size + @hands[2].size
