@@ -91,11 +91,7 @@ pub fn Day.deal(pouch: [Cloud], first: Seat) -> Day {
 
 pub fn hour_of(turn: Int) -> Int { turn / 3 + 1 }
 
-pub fn Day.hand(self, seat: Seat) -> [Cloud] {
-  claim result == @hands[Int(seat)]
-
-  @hands[Int(seat)]
-}
+pub fn Day.hand(self, seat: Seat) -> [Cloud] { @hands[Int(seat)] }
 
 pub fn Day.phase(self) -> Phase {
   claim (result is :over) == (@turn == @ends_at) and (result is :dropping) == @has_picked

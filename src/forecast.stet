@@ -25,8 +25,18 @@ pub fn score(today: Day, seat: Seat) -> Score {
     }
   }
 
+  // It's the same weight that calls go by.
+  claim result.unmatched == sets.unmatched_weight(held)
+
+  claim result.rain == 2 * today.puddles[Int(seat)].size
+
   // Nobody pays for another giant's call.
   claim (result.call != 0) == (today.caller == seat)
+  claim if today.caller == seat {
+    is_beaten = sets.unmatched_weight(today.hand(seats.after(seat, 1))) < result.unmatched
+      or sets.unmatched_weight(today.hand(seats.after(seat, 2))) < result.unmatched
+    result.call == if is_beaten { 10 } else { -5 }
+  }
 
   hand = today.hand(seat)
   arrangement = sets.arrange(hand)
@@ -50,6 +60,22 @@ pub fn scores(today: Day) -> [Score; 3] {
 fn call_score(today: Day, callers_weight: Int) -> Int {
   is_beaten = Seat.all.any(seat => sets.unmatched_weight(today.hand(seat)) < callers_weight)
   if is_beaten { wrong_call } else { right_call }
+}
+
+// A caller is only penalized if the forecast shows a lighter hand, and is never rewarded then.
+pub proof fn the_forecast_bears_out_a_call(today: Day, caller: Seat, rival: Seat) {
+  spec shown = scores(today)
+  spec own = shown[Int(caller)]
+
+  claim if own.call > 0 { shown.any(other => other.unmatched < own.unmatched) }
+  claim if own.call < 0 { own.unmatched <= shown[Int(rival)].unmatched }
+}
+
+// Rain has no say in whether a call was right, and nor has anything else but the hands.
+pub proof fn only_hands_settle_a_call(a: Day, b: Day, seat: Seat) {
+  require a.hands == b.hands and a.caller == b.caller
+
+  claim score(a, seat).call == score(b, seat).call
 }
 
 // The giants with the least gloom. Equals share the win.

@@ -16,6 +16,29 @@ test gloom_after_your_call {
   "S1 S3 S5 S7 V2 V4 V6 V8 V9"  => [11, 0, 59]
 }
 
+// Everyone draws and drops 12s, so all three are soaked several times before and after the call.
+fn calls_in_the_rain(caller: Seat, hands: [Text; 3]) -> List<Int> {
+  var today = at_hour_four(hands[0], hands[1], hands[2], draws: "S12")
+  while today.sky.over != caller { pass(edit today) }
+  today.play(:draw)
+  today.play(:call(cloud("S12")))
+  pass(edit today)
+  pass(edit today)
+  expect scores(today).all(one => one.rain >= 6)
+  scores(today).map(one => one.call)
+}
+
+test "either rival can beat a call, but only with a lighter hand, however wet" {
+  (caller, steps) = (each(Seat.all), each(1, 2))
+  (rivals_stray, expected) = each(("A1", 10), ("A2", -5), ("A3", -5))
+  two_banks = "F5 F7 F9 F11 V5 V7 V9 V11"
+  var hands: [Text; 3] = [scattered, scattered, scattered]
+  hands[Int(caller)] = "{two_banks} A2"
+  hands[Int(seats.after(caller, steps))] = "{two_banks} {rivals_stray}"
+  expect calls_in_the_rain(caller, hands)
+    == Seat.all.map(seat => if seat == caller { expected } else { 0 })
+}
+
 test "each soaking costs 2, and a day that ends at dusk has no call" {
   var today = staged(scattered, scattered, scattered, draws: "S12")
   for _ in 0..30 { pass(edit today) }
