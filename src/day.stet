@@ -77,6 +77,7 @@ pub fn Day.deal(pouch: [Cloud], first: Seat) -> Day {
   claim result.sky.over == first and result.sky.drifting.size == 0
   claim every puddle in result.puddles { puddle.size == 0 }
   claim result.turn == 0 and not result.has_picked and result.caller is none
+  claim result.history.size == 0
 
   Day {
     hands: [
@@ -208,6 +209,12 @@ pub fn Day.play(edit self, move: Move) {
     @caller == old @caller and @ends_at == old @ends_at
   }
 
+  // The table is told just what happened, and nothing of a draw but who made it.
+  claim if succeeds {
+    rain = @puddles[Int(@sky.over)][(old @puddles)[Int(@sky.over)].size..]
+    @history == old @history + told_of(mover, move) + rain.map(one => Event.rained(@sky.over, one))
+  }
+
   claim @cloud_count() == (old self).cloud_count()
 
   if @refusal(move) is some(reason) { fail reason }
@@ -249,6 +256,15 @@ fn Day.end_turn(edit self, cloud: Cloud, is_call: Bool) {
   rain = @sky.drift()
   @puddles[Int(@sky.over)].extend(rain)
   for fallen in rain { @history.push(:rained(@sky.over, fallen)) }
+}
+
+spec fn told_of(seat: Seat, move: Move) -> [Event] {
+  match move {
+    :draw => [:drew(seat)]
+    :grab(cloud) => [:grabbed(seat, cloud)]
+    :drop(cloud) => [:dropped(seat, cloud)]
+    :call(cloud) => [:dropped(seat, cloud), :called(seat)]
+  }
 }
 
 spec fn heaviest(aloft: [Cloud]) -> [Cloud] { aloft.filter(cloud => cloud.height == 14) }

@@ -9,6 +9,7 @@ import ./guide
 import ./rivals
 import ./screen
 import ./seats
+import ./secrecy
 import ./view
 
 pub type Days = Int where it >= 1, "must be at least 1"

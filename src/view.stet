@@ -44,12 +44,3 @@ pub fn View.on_arrival(self, cloud: Cloud, steps: Size) -> Cloud? {
 pub fn View.rain_target(self, cloud: Cloud) -> Seat? {
   if clouds.highest - cloud.height <= @turns_after { sky.rains_on(cloud, @seat) } else { none }
 }
-
-// Two days look the same to a giant, however their pouches and the other two hands differ.
-pub proof fn hides_the_pouch_and_other_hands(a: Day, b: Day) {
-  require a.sky == b.sky and a.hand(a.sky.over) == b.hand(b.sky.over)
-  require a.turn == b.turn and a.ends_at == b.ends_at and a.has_picked == b.has_picked
-  require a.caller == b.caller and a.history == b.history
-
-  claim of(a) == of(b)
-}
