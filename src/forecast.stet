@@ -64,18 +64,21 @@ fn call_score(today: Day, callers_weight: Int) -> Int {
 
 // A caller is only penalized if the forecast shows a lighter hand, and is never rewarded then.
 pub proof fn the_forecast_bears_out_a_call(today: Day, caller: Seat, rival: Seat) {
-  spec shown = scores(today)
-  spec own = shown[Int(caller)]
-
-  claim if own.call > 0 { shown.any(other => other.unmatched < own.unmatched) }
-  claim if own.call < 0 { own.unmatched <= shown[Int(rival)].unmatched }
+  claim if scores(today) returns shown {
+    own = shown[Int(caller)]
+    if own.call > 0 {
+      shown.any(other => other.unmatched < own.unmatched)
+    } else {
+      own.call == 0 or own.unmatched <= shown[Int(rival)].unmatched
+    }
+  }
 }
 
 // Rain has no say in whether a call was right, and nor has anything else but the hands.
 pub proof fn only_hands_settle_a_call(a: Day, b: Day, seat: Seat) {
   require a.hands == b.hands and a.caller == b.caller
 
-  claim score(a, seat).call == score(b, seat).call
+  claim if score(a, seat) returns one and score(b, seat) returns other { one.call == other.call }
 }
 
 // The giants with the least gloom. Equals share the win.

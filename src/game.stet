@@ -81,9 +81,17 @@ fn Game.play(edit self, move: Move) -> List<Text> {
 }
 
 fn rivals_play(edit today: Day) -> List<Text> {
+  // Every move that a rival chooses is allowed, so the panic below is never reached.
+  claim never panics except ["deep recursion"]
+  claim terminates
+
   told = today.history.size
   while today.phase() is not :over and today.sky.over is not :you {
-    today.play(rivals.choose(view.of(today))) catch _ { panic("a rival chose a forbidden move") }
+    decreases 64 - 2 * today.turn - Int(today.has_picked)
+
+    move = rivals.choose(view.of(today))
+    prove today.allows(move) by { cases move }
+    today.play(move) catch _ { panic("a rival chose a forbidden move") }
   }
 
   screen.story(today.history[told..])

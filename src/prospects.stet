@@ -8,13 +8,20 @@ pub const point = 10
 // While there are turns to come, even a light loose card is a nuisance, since it delays a call.
 const nuisance = 12
 
+// No cards cost more than a full hand of the heaviest.
+const dearest = point * sets.largest_hand * (clouds.highest + nuisance)
+
+type Cost = Int where 0 <= it <= dearest
+
 // Cards that are a set or may become one, and how much of their cost that's likely to save.
-data Group { picks: Picks, saving: Int }
+data Group { picks: Picks, saving: Cost }
 
 // For each card of the hand, the burden that's left if that card is dropped. On a last turn,
 // nothing more can be collected, so it's just the unmatched weight.
 pub fn burdens(hand: [Cloud], is_last_turn: Bool) -> List<Int> {
   require hand.size <= sets.largest_hand
+
+  claim result.size == hand.size and every burden in result { -3 * dearest <= burden <= dearest }
 
   groups = groups_in(hand, is_last_turn)
   total = cost(hand, is_last_turn)
@@ -24,18 +31,23 @@ pub fn burdens(hand: [Cloud], is_last_turn: Bool) -> List<Int> {
   })
 }
 
-fn cost(cards: [Cloud], is_last_turn: Bool) -> Int {
+fn cost(cards: [Cloud], is_last_turn: Bool) -> Cost {
+  require cards.size <= sets.largest_hand
+
   point * cards.sum(cloud => cloud.height + if is_last_turn { 0 } else { nuisance })
 }
 
 fn groups_in(hand: [Cloud], is_last_turn: Bool) -> List<Group> {
   require hand.size <= sets.largest_hand
 
+  claim never panics
+
   fewest = if is_last_turn { sets.smallest_set } else { 2 }
   var groups = List<Group>()
   for picks in 0..=sets.whole(hand) {
     if picks.count_ones() < fewest { continue }
     cards = sets.picked(hand, picks)
+    prove any at in 0..hand.size { sets.is_picked(picks, at) } by { cases hand.size }
     percent = chance_of_a_set(cards)
     if percent > 0 {
       groups.push(Group { picks, saving: cost(cards, is_last_turn) * percent / 100 })
@@ -47,6 +59,10 @@ fn groups_in(hand: [Cloud], is_last_turn: Bool) -> List<Group> {
 
 // In percent. Three in a row can be finished at either end, so they're the best start.
 fn chance_of_a_set(cards: [Cloud]) -> Int {
+  require cards.size > 0
+
+  claim 0 <= result <= 100
+
   if cards.size >= sets.smallest_set {
     return if sets.is_bank(cards) or sets.is_front(cards) { 100 } else { 0 }
   }
@@ -66,6 +82,8 @@ fn chance_of_a_set(cards: [Cloud]) -> Int {
 
 // A hand only has room for two sets.
 fn best_saving(groups: [Group]) -> Int {
+  claim 0 <= result <= 2 * dearest
+
   var best = 0
   for at, first in groups {
     best = max(best, first.saving)

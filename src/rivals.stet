@@ -4,6 +4,7 @@ import ./day { Move }
 import ./forecast
 import ./prospects { point }
 import ./seats { Seat }
+import ./sets
 import ./sky
 import ./tracking
 import ./view { View }
@@ -24,7 +25,20 @@ fn temper_of(seat: Seat) -> Temper {
 pub fn choose(seen: View) -> Move uses nothing {
   require seen.phase is not :over
 
+  claim match result {
+    :draw => seen.phase is :picking
+    :grab(cloud) => seen.phase is :picking and seen.sky.has(cloud)
+    :drop(cloud) => seen.phase is :dropping and seen.hand.has(cloud)
+    :call(cloud) => seen.phase is :dropping and seen.are_calls_open() and can_call_with(seen, cloud)
+  }
+
   if seen.phase is :picking { pick(seen) } else { discard(seen) }
+}
+
+spec fn can_call_with(seen: View, cloud: Cloud) -> Bool {
+  seen.hand.size <= 10
+    and seen.hand.has(cloud)
+    and sets.unmatched_weight(day.without(seen.hand, cloud)) <= 3
 }
 
 // What a draw is expected to gain, which a cloud in the sky has to beat. A light hand has less to
@@ -32,6 +46,8 @@ pub fn choose(seen: View) -> Move uses nothing {
 fn draw_gain(burden: Int) -> Int { min(7 * point, burden / 3) }
 
 fn pick(seen: View) -> Move {
+  claim result is :draw or (result is :grab(cloud) and seen.sky.has(cloud))
+
   var choice = Move.draw, best_gain = 0
   for cloud in seen.sky {
     burdens = prospects.burdens(copy seen.hand + [cloud], seen.is_last_turn())
@@ -75,9 +91,15 @@ fn soon_soaks(seen: View, cloud: Cloud) -> Seat? {
   if sky.after(cloud, 6) is none { seen.rain_target(cloud) } else { none }
 }
 
-// The cloud to drop with a call, if the hand is light enough for this giant's nerve.
+// The cloud to drop with a call, if the hand is light enough for this giant's nerve. The guess only
+// proposes a cloud. What it leaves is then weighed by the rules, so a bad guess can't be a foul.
 fn best_call(seen: View) -> Cloud? {
-  weights = prospects.burdens(seen.hand, is_last_turn: true)
-  at = try weights.find_min_by(weight => weight)
-  if weights[at] <= temper_of(seen.seat).calls_with * point { seen.hand[at] } else { none }
+  claim if result is some(cloud) { can_call_with(seen, cloud) }
+
+  nerve = temper_of(seen.seat).calls_with
+  guesses = prospects.burdens(seen.hand, is_last_turn: true)
+  at = try guesses.find_min_by(guess => guess)
+  if guesses[at] > nerve * point { return none }
+  cloud = seen.hand[at]
+  if sets.unmatched_weight(day.without(seen.hand, cloud)) <= nerve { cloud } else { none }
 }

@@ -175,6 +175,8 @@ fn lightest(hand: [Cloud], free: Picks, possible: [Picks]) -> Arrangement {
     }
   }
 
+  decreases Int(free)
+
   fitting = possible.filter(set => (set & ~free) == 0)
   var best = Arrangement { sets: [], loose: free }
   for at, set in fitting {
@@ -186,6 +188,9 @@ fn lightest(hand: [Cloud], free: Picks, possible: [Picks]) -> Arrangement {
       }
     }
 
+    prove is_set(hand, set) and (set & ~free) == 0
+    prove set != 0
+    prove (free & ~set) < free
     rest = lightest(hand, free & ~set, fitting)
     if weight(hand, rest.loose) < weight(hand, best.loose) {
       best = Arrangement { sets: [set] + rest.sets, loose: rest.loose }
