@@ -8,7 +8,7 @@ import ./forecast
 import ./guide
 import ./rivals
 import ./screen
-import ./seats
+import ./seats { Seat }
 import ./secrecy
 import ./view
 
@@ -22,6 +22,9 @@ pub type Game {
   gloom: [Int; 3] = [0, 0, 0],
   pub readonly is_over: Bool = false,
 }
+  // The table shows the hand of whoever is to play, so the game only ever waits on your turn.
+  claim @is_over or (@today.sky.over is :you and @today.phase() is not :over)
+  claim @number <= @days
 
 pub fn Game.new(seed: u64, days: Days) -> Game { Game { seed, days, today: deal(seed, 1) } }
 
@@ -33,15 +36,26 @@ fn deal(seed: u64, number: Days) -> Day {
 }
 
 pub fn Game.opening(self) -> List<Text> {
-  [guide.welcome()] + @dawn() + screen.table_for(view.of(@today))
+  require not @is_over
+
+  [guide.welcome()] + dawn(@number, @days, @today.sky.over) + screen.table_for(view.of(@today))
 }
 
-fn Game.dawn(self) -> List<Text> {
-  ["", "=== Day {@number} of {@days}. {screen.does(@today.sky.over, "lead")}. ==="]
+fn dawn(number: Days, days: Days, leader: Seat) -> List<Text> {
+  ["", "=== Day {number} of {days}. {screen.does(leader, "lead")}. ==="]
 }
 
 pub fn Game.respond(edit self, line: Str) -> List<Text> {
   require not @is_over
+
+  claim terminates
+
+  // A line that is refused, or is only a question, costs you nothing.
+  claim match commands.parse(line, (old @today).phase()) {
+    some(:play(move)) => (old @today).allows(move) or identical(self, old self)
+    some(:quit) => @is_over
+    else => identical(self, old self)
+  }
 
   seen = view.of(@today)
   command = commands.parse(line, seen.phase)
@@ -62,7 +76,15 @@ pub fn Game.respond(edit self, line: Str) -> List<Text> {
 
 // Makes the player's move, and plays on until they're asked again or the game ends.
 fn Game.play(edit self, move: Move) -> List<Text> {
+  proved require not @is_over
+
+  claim succeeds == (old @today).allows(move)
   claim if fails { identical(self, old self) }
+
+  // No day is skipped, and the totals only change as one closes.
+  claim old @number <= @number <= old @number + 1 and @days == old @days
+  claim if @is_over { old @number == @days and @today.phase() is :over }
+  claim if @number == old @number and not @is_over { @gloom == old @gloom }
 
   told = @today.history.size
   @today.play(move)
@@ -70,44 +92,57 @@ fn Game.play(edit self, move: Move) -> List<Text> {
     return [screen.picked_up(@today.hand(:you), move)] + screen.table_for(view.of(@today))
   }
 
-  var lines = screen.story(@today.history[told..]) + rivals_play(edit @today)
+  rivals_play(edit @today)
+  var lines = screen.story(@today.history[told..])
   if @today.phase() is :over {
-    lines.append(@close_day())
-    if @is_over { return lines }
-    lines.append(rivals_play(edit @today))
+    lines.append(close_day(@today, edit @gloom))
+    if @number == @days {
+      @is_over = true
+      return lines + [bulletin.verdict(@gloom)]
+    }
+
+    @number += 1
+    @today = deal(@seed, @number)
+    lines.append(dawn(@number, @days, @today.sky.over))
+    rivals_play(edit @today)
+    lines.append(screen.story(@today.history))
   }
 
   lines + screen.table_for(view.of(@today))
 }
 
-fn rivals_play(edit today: Day) -> List<Text> {
+fn rivals_play(edit today: Day) {
   // Every move that a rival chooses is allowed, so the panic below is never reached.
   claim never panics except ["deep recursion"]
   claim terminates
 
-  told = today.history.size
+  // They play up to your turn, and never play it for you.
+  claim today.phase() is :over or today.sky.over is :you
+  claim today.turn <= old today.turn + 2 and today.hand(:you) == (old today).hand(:you)
+
+  spec your_turn = today.turn + (3 - Int(today.sky.over)) % 3
   while today.phase() is not :over and today.sky.over is not :you {
+    invariant today.turn + (3 - Int(today.sky.over)) % 3 == your_turn
+    invariant today.hand(:you) == (old today).hand(:you)
     decreases 64 - 2 * today.turn - Int(today.has_picked)
 
     move = rivals.choose(view.of(today))
     prove today.allows(move) by { cases move }
     today.play(move) catch _ { panic("a rival chose a forbidden move") }
   }
-
-  screen.story(today.history[told..])
 }
 
-// Scores the day, and then deals the next one or names the winner.
-fn Game.close_day(edit self) -> List<Text> {
-  scores = forecast.scores(@today)
-  for at, score in scores { @gloom[at] += score.gloom() }
-  lines = bulletin.forecast_for(@today, scores) + ["", bulletin.standings(@gloom)]
-  if @number == @days {
-    @is_over = true
-    return lines + [bulletin.verdict(@gloom)]
+// Adds the day's scores to the totals, and reads out the forecast, which shows every hand.
+fn close_day(today: Day, edit gloom: [Int; 3]) -> List<Text> {
+  proved require today.phase() is :over
+
+  claim every seat: Seat {
+    if forecast.score(today, seat) returns score {
+      gloom[Int(seat)] == (old gloom)[Int(seat)] + score.unmatched + score.rain + score.call
+    }
   }
 
-  @number += 1
-  @today = deal(@seed, @number)
-  lines + @dawn()
+  scores = forecast.scores(today)
+  for at, score in scores { gloom[at] += score.gloom() }
+  bulletin.forecast_for(today, scores) + ["", bulletin.standings(gloom)]
 }
