@@ -1,4 +1,6 @@
 // A whole game, as a function from the player's lines to the table's replies.
+part game_secrecy
+
 import random
 import ./bulletin
 import ./clouds
@@ -9,7 +11,6 @@ import ./guide
 import ./rivals
 import ./screen
 import ./seats { Seat }
-import ./secrecy
 import ./view
 
 pub type Days = Int where it >= 1, "must be at least 1"
@@ -28,30 +29,51 @@ pub type Game {
 
 pub fn Game.new(seed: u64, days: Days) -> Game { Game { seed, days, today: deal(seed, 1) } }
 
-// A day's cards depend only on the seed and the day's number. The lead passes downwind each day.
+// A day's cards depend only on the seed and the day's number.
 fn deal(seed: u64, number: Days) -> Day {
   var rng = random.stream(seed, number), pouch = clouds.full_pouch()
   rng.shuffle(edit pouch)
-  Day.deal(pouch, seats.after(:you, (number - 1) % 3))
+  Day.deal(pouch, leader(number))
 }
 
-pub fn Game.opening(self) -> List<Text> {
+// The lead passes downwind each day.
+fn leader(number: Days) -> Seat { seats.after(:you, (number - 1) % 3) }
+
+pub fn Game.opening(self) -> List<Text> uses nothing {
   require not @is_over
 
-  [guide.welcome()] + dawn(@number, @days, @today.sky.over) + screen.table_for(view.of(@today))
+  [guide.welcome()] + dawn(@number, @days) + screen.table_for(view.of(@today))
 }
 
-fn dawn(number: Days, days: Days, leader: Seat) -> List<Text> {
-  ["", "=== Day {number} of {days}. {screen.does(leader, "lead")}. ==="]
+fn dawn(number: Days, days: Days) -> List<Text> {
+  ["", "=== Day {number} of {days}. {screen.does(leader(number), "lead")}. ==="]
 }
 
-pub fn Game.respond(edit self, line: Str) -> List<Text> {
+pub fn Game.respond(edit self, line: Str) -> List<Text> uses nothing {
   require not @is_over
 
   claim terminates
 
+  // Your move is the one that you typed, and a rival's is the one that it chooses from its own
+  // view.
+  spec typed = commands.parse(line, (old @today).phase())
+  claim before Day.play(today, move) {
+    if today.sky.over is :you {
+      typed == :play(move)
+    } else {
+      today.phase() is not :over and move == rivals.choose(view.of(today))
+    }
+  }
+
+  // A move is either made or refused by the rules, and nothing is added to the words for that.
+  claim if typed is some(:play(_)) { Game.play returned _ or Day.play failed _ }
+  claim every Game.play(_, _) returned lines { result == lines }
+  claim every Day.play(_, _) failed reason {
+    result == [screen.refusal(reason), screen.question(view.of(old @today))]
+  }
+
   // A line that is refused, or is only a question, costs you nothing.
-  claim match commands.parse(line, (old @today).phase()) {
+  claim match typed {
     some(:play(move)) => (old @today).allows(move) or identical(self, old self)
     some(:quit) => @is_over
     else => identical(self, old self)
@@ -86,6 +108,30 @@ fn Game.play(edit self, move: Move) -> List<Text> {
   claim if @is_over { old @number == @days and @today.phase() is :over }
   claim if @number == old @number and not @is_over { @gloom == old @gloom }
 
+  // What you're told is made from your view alone. Only a forecast shows more, of a finished day.
+  spec from = old @today.history.size
+  claim if succeeds {
+    seen = view.of(@today)
+    if @number == old @number and not @is_over {
+      result
+        == if seen.phase is :dropping {
+          [screen.picked_up(seen.hand, move)] + screen.table_for(seen)
+        } else {
+          screen.story(seen.history[from..]) + screen.table_for(seen)
+        }
+    } else {
+      last close_day(ended, _) returned closing
+        and result
+          == screen.story(ended.history[from..])
+            + closing
+            + if @is_over {
+              [bulletin.verdict(@gloom)]
+            } else {
+              dawn(@number, @days) + screen.story(seen.history) + screen.table_for(seen)
+            }
+    }
+  }
+
   told = @today.history.size
   @today.play(move)
   if @today.phase() is :dropping {
@@ -103,7 +149,7 @@ fn Game.play(edit self, move: Move) -> List<Text> {
 
     @number += 1
     @today = deal(@seed, @number)
-    lines.append(dawn(@number, @days, @today.sky.over))
+    lines.append(dawn(@number, @days))
     rivals_play(edit @today)
     lines.append(screen.story(@today.history))
   }
@@ -113,12 +159,14 @@ fn Game.play(edit self, move: Move) -> List<Text> {
 
 fn rivals_play(edit today: Day) {
   // Every move that a rival chooses is allowed, so the panic below is never reached.
+  claim Day.play never failed
   claim never panics except ["deep recursion"]
   claim terminates
 
   // They play up to your turn, and never play it for you.
   claim today.phase() is :over or today.sky.over is :you
   claim today.turn <= old today.turn + 2 and today.hand(:you) == (old today).hand(:you)
+  claim today.history.size >= old today.history.size
 
   spec your_turn = today.turn + (3 - Int(today.sky.over)) % 3
   while today.phase() is not :over and today.sky.over is not :you {

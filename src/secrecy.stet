@@ -3,7 +3,7 @@
 // They compare two days that differ only in what's hidden from one giant. Such days start alike,
 // they stay alike through the same moves, and they give that giant the same view.
 import ./clouds { Cloud }
-import ./day { Day, Move }
+import ./day { Day, Move, Refusal }
 import ./seats { Seat }
 import ./view
 
@@ -49,6 +49,22 @@ pub fn a_move_shows_no_secret(
   prove if kept { a.hands[Int(watcher)] == b.hands[Int(watcher)] } by { cases move }
   prove if kept { a.history == b.history } by { cases move }
   proof_only(not were_alike or sees_another_cloud or look_alike(a, b, watcher))
+}
+
+// Whether a move is refused, and the reason that's given, tell the mover nothing new.
+pub fn a_refusal_shows_no_secret(take a: Day, take b: Day, move: Move) -> ProofOnly<Bool>
+    fails nothing {
+  claim result
+
+  spec were_alike = look_alike(a, b, a.sky.over)
+  one = refusal_of(edit a, move)
+  other = refusal_of(edit b, move)
+  proof_only(not were_alike or one == other)
+}
+
+fn refusal_of(edit today: Day, move: Move) -> Refusal? {
+  today.play(move) catch reason { return reason }
+  none
 }
 
 pub proof fn a_view_shows_no_secret(a: Day, b: Day) {

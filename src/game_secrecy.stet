@@ -1,0 +1,36 @@
+// Proofs that what's printed for you hides the rivals' hands and the pouch. Nothing here is ever
+// run.
+part of game
+
+import ./secrecy
+
+// The games may differ in their seeds, their pouches and the rivals' hands.
+spec fn look_alike_to_you(a: Game, b: Game) -> Bool {
+  secrecy.look_alike(a.today, b.today, :you)
+    and a.number == b.number
+    and a.days == b.days
+    and a.gloom == b.gloom
+    and a.is_over == b.is_over
+}
+
+pub proof fn the_opening_shows_no_secret(a: Game, b: Game) {
+  require look_alike_to_you(a, b) and not a.is_over
+
+  claim if a.opening() returns one and b.opening() returns other { one == other }
+}
+
+// The reply to `look`, `hint` or any other line that isn't a move. For the replies to a move, see
+// the claims of `Game.respond` and `Game.play`.
+pub fn an_answer_shows_no_secret(take a: Game, take b: Game, line: Str) -> ProofOnly<Bool>
+    fails nothing {
+  claim result
+
+  if a.is_over or b.is_over { return proof_only(true) }
+  spec were_alike = look_alike_to_you(a, b)
+  spec command = commands.parse(line, a.today.phase())
+  prove if were_alike { view.of(a.today) == view.of(b.today) }
+  prove if were_alike { command == commands.parse(line, b.today.phase()) }
+  one = a.respond(line)
+  other = b.respond(line)
+  proof_only(not were_alike or command is some(:play(_)) or one == other)
+}
