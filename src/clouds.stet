@@ -40,6 +40,9 @@ pub fn parse(name: Str) -> Cloud? {
 
 // One cloud of each kind at each height that a pipe can puff.
 pub fn full_pouch() -> List<Cloud> {
+  claim result.size == 96
+  claim every cloud: Cloud { result.count_of(cloud) == Int(cloud.height <= 12) }
+
   var pouch = List<Cloud>()
   for kind in Kind.all {
     for height in 1..=highest_puff { pouch.push(Cloud { kind, height }) }

@@ -31,6 +31,13 @@ pub fn Game.new(seed: u64, days: Days) -> Game { Game { seed, days, today: deal(
 
 // A day's cards depend only on the seed and the day's number.
 fn deal(seed: u64, number: Days) -> Day {
+  // The shuffle loses no cloud, and makes none up.
+  claim is_permutation(
+    result.hands[0] + result.hands[1] + result.hands[2] + result.pouch,
+    clouds.full_pouch(),
+  )
+  claim Int(result.sky.over) == (number - 1) % 3 and result.turn == 0 and not result.has_picked
+
   var rng = random.stream(seed, number), pouch = clouds.full_pouch()
   rng.shuffle(edit pouch)
   Day.deal(pouch, leader(number))
