@@ -26,6 +26,17 @@ test "it shows what a rival took from the sky" {
   expect shown(today).starts_with("\nHour 2 of 10\n  Grom     took and holds S3\n  Sky ")
 }
 
+test "it shows what both rivals hold, and asks about a sky of one cloud" {
+  var today = staged(nearly, scattered, scattered, draws: "S2")
+  pass(edit today)
+  today.play(:grab(cloud("S3")))
+  today.play(:drop(cloud("A1")))
+  today.play(:grab(cloud("A2")))
+  today.play(:drop(cloud("B4")))
+  expect shown(today).contains("  Grom     took and holds S3\n  Hulda    took and holds A2\n")
+  expect shown(today).ends_with("\nDraw, or take a cloud from the sky?")
+}
+
 test "before a drop, it shows where each loose cloud would go" {
   var today = staged(nearly, scattered, scattered, draws: "S14")
   today.play(:draw)
@@ -52,6 +63,31 @@ test "it points out a call, once calls are open" {
   expect shown(today).count("call") == 1
 }
 
+test "it offers a call just where the rules allow one" {
+  hand = each(
+    "B5 C6 H7 M8 F1 F10 F12 A3 V4",
+    "B6 C7 H8 M9 F1 F11 F12 A4 V14",
+    "B5 C6 H7 M8 S9 F10 F11 F12 A2",
+    "B5 C6 H7 M8 S9 F1 F11 F12 F13",
+  )
+  var today = staged(hand, scattered, scattered, draws: "F14")
+  for _ in 0..each(6, 9) { pass(edit today) }
+  today.play(:draw)
+  table = shown(today)
+  for held in today.hand(:you) {
+    var trial = copy today, is_allowed = true
+    trial.play(:call(held)) catch _ { is_allowed = false }
+    expect table.contains("or: call {held}\n") == is_allowed
+  }
+}
+
+test "with nothing loose, it lists every cloud to drop" {
+  var today = staged("B5 C6 H7 M8 S9 F1 F11 F12 F13", scattered, scattered, draws: "F14")
+  today.play(:draw)
+  expect shown(today).contains("  Loose    none\n")
+  expect today.hand(:you).all(held => shown(today).contains("\n  {held} "))
+}
+
 test "it foretells nothing after the day's end" {
   var today = staged(nearly, scattered, scattered, draws: "S14")
   for _ in 0..27 { pass(edit today) }
@@ -75,4 +111,21 @@ test "a turn is told on one line" {
     "Grom takes A4 from the sky and drops V9.",
     "Grom calls the forecast! The others get one last turn.",
   ]
+}
+
+expect story([:drew(:hulda), :dropped(:hulda, cloud("B2"))])
+  == ["Hulda draws from the pouch and drops B2."]
+
+expect picked_up([cloud("A1"), cloud("B2")], :draw) == "You draw B2."
+expect picked_up([cloud("A1"), cloud("B2")], :grab(cloud("B2"))) == "You take B2."
+
+test refusal {
+  :day_is_over              => "The day is over."
+  :must_pick                => "First draw, or take a cloud from the sky."
+  :must_drop                => "You have your cloud for this turn. Now drop one."
+  :not_in_sky(cloud("F7"))  => "There's no F7 in the sky. Clouds thicken, so go by the Sky row."
+  :not_in_hand(cloud("F7")) => "You aren't holding F7."
+  :too_early                => "It's too early. Nobody calls the forecast before hour 4."
+  :already_called           => "The forecast has been called already. Just drop a cloud."
+  :too_heavy(9)             => "That leaves a loose weight of 9, and a call needs 3 or less."
 }
