@@ -1,4 +1,4 @@
-import ./helpers { at_hour_four, cloud, pass, scattered }
+import ./helpers { at_hour_four, cloud, nearly, pass, scattered, staged }
 
 test "the forecast shows each hand and how its gloom adds up" {
   var today =
@@ -26,8 +26,25 @@ test "the forecast shows each hand and how its gloom adds up" {
     """
 }
 
+test "a right call is taken off" {
+  var today = at_hour_four(nearly, scattered, scattered, draws: "F1")
+  today.play(:draw)
+  today.play(:call(cloud("V11")))
+  pass(edit today)
+  pass(edit today)
+  expect forecast_for(today, forecast.scores(today))
+    .has("  Gloom    1 loose - 5 for a right call = -4")
+}
+
+test "a day without a call ends at dusk" {
+  var today = staged(scattered, scattered, scattered, draws: "F1")
+  for _ in 0..30 { pass(edit today) }
+  expect forecast_for(today, forecast.scores(today))[1] == "Dusk falls. THE FORECAST"
+}
+
 expect standings([12, -4, 30]) == "Total gloom: Grom -4, you 12, Hulda 30."
 expect verdict([1, 2, 3]).starts_with("You win!")
 expect verdict([3, 2, 1]).starts_with("Hulda wins")
 expect verdict([1, 2, 1]).starts_with("You and Hulda share")
+expect verdict([2, 1, 1]).starts_with("Grom and Hulda share")
 expect verdict([1, 1, 1]).starts_with("All three tie")

@@ -8,6 +8,7 @@ test parse {
   "f7", :dropping          => :play(:drop(cloud("F7")))
   "drop\tA12", :dropping   => :play(:drop(cloud("A12")))
   "call V1", :dropping     => :play(:call(cloud("V1")))
+  "?", :picking            => :help
   "", :dropping            => :look
   "call", :dropping        => none
   "drop F7 F8", :dropping  => none

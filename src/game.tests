@@ -1,3 +1,5 @@
+import ./tracking
+
 // Follows every hint, and returns all that's printed.
 fn play_out(edit game: Game) -> List<Text> {
   var lines = game.opening()
@@ -44,4 +46,26 @@ test "a refused line, or a question, changes nothing" {
 test "a seed repeats its deals, and each day has its own" {
   expect deal(7, 2) == deal(7, 2)
   expect deal(7, 1).hands != deal(7, 2).hands and deal(7, 1).hands != deal(8, 1).hands
+}
+
+test "a day's deal doesn't depend on how the day before was played" (seed: u64) {
+  var game = Game.new(seed, 2)
+  while game.number == 1 {
+    _ = game.respond(commands.line_for(rivals.choose(view.of(game.today))))
+  }
+
+  // Grom leads the second day, so you haven't touched your hand yet.
+  expect game.today.hand(:you) == deal(seed, 2).hand(:you)
+}
+
+test "a rival does hold each cloud that the table says it does" (seed: u64) {
+  var game = Game.new(seed, 2)
+  while not game.is_over {
+    for seat in Seat.all {
+      (known, hand) = (tracking.tells_of(game.today.history, seat).held, game.today.hand(seat))
+      expect known.all(cloud => known.count(one => one == cloud) <= hand.count(one => one == cloud))
+    }
+
+    _ = game.respond(commands.line_for(rivals.choose(view.of(game.today))))
+  }
 }

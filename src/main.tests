@@ -12,6 +12,15 @@ test "a turn is played from typed lines, and the end of the input quits" with sc
   })
 }
 
+test "a game has three days, and the seed that it prints plays it again" with scenarios {
+  with_tool(() => {
+    run = run_command("", input: "draw\n")
+    seed = run.stdout.lines()[0].trim_prefix("THE PIPE SMOKERS' WEATHER (seed ").trim_suffix(")")
+    expect run.stdout.contains("\n=== Day 1 of 3. You lead. ===\n")
+    expect run_command("--seed {seed}", input: "draw\n") == run
+  })
+}
+
 test "nothing is read after quit" with scenarios {
   with_tool(() => {
     expect run_command("--seed 1", input: "quit\ndraw\n") == run_command("--seed 1")
