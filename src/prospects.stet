@@ -47,7 +47,7 @@ fn groups_in(hand: [Cloud], is_last_turn: Bool) -> List<Group> {
   for picks in 0..=sets.whole(hand) {
     if picks.count_ones() < fewest { continue }
     cards = sets.picked(hand, picks)
-    prove any at in 0..hand.size { sets.is_picked(picks, at) } by { cases hand.size }
+    prove any at in 0..hand.size { sets.is_picked(picks, at) }
     percent = chance_of_a_set(cards)
     if percent > 0 {
       groups.push(Group { picks, saving: cost(cards, is_last_turn) * percent / 100 })

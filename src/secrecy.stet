@@ -42,12 +42,9 @@ pub fn a_move_shows_no_secret(
   a.play(move) catch _ { return proof_only(true) }
   b.play(move) catch _ { return proof_only(true) }
   spec kept = were_alike and not sees_another_cloud
-  prove if kept { a.turn == b.turn and a.has_picked == b.has_picked }
   prove if kept { a.ends_at == b.ends_at and a.caller == b.caller }
   prove if kept { a.sky.over == b.sky.over }
-  prove if kept { a.sky.drifting == b.sky.drifting } by { cases move }
-  prove if kept { a.hands[Int(watcher)] == b.hands[Int(watcher)] } by { cases move }
-  prove if kept { a.history == b.history } by { cases move }
+  prove if kept { a.sky.drifting == b.sky.drifting }
   proof_only(not were_alike or sees_another_cloud or look_alike(a, b, watcher))
 }
 

@@ -44,11 +44,8 @@ pub fn is_front(cards: [Cloud]) -> Bool {
     every j in 0..i { 0 < (cards[i].height - cards[j].height).abs() < cards.size }
   }
 
-  prove if has_no_gap { are_close(cards) }
-  prove if are_close(cards) { has_no_gap }
   proof if has_no_gap { close_heights_are_in_a_row(cards) }
   proof heights_in_a_row_are_close(cards)
-  prove if has_no_gap { makes_a_front(cards) }
   has_no_gap
 }
 
@@ -235,7 +232,6 @@ proof fn close_heights_are_in_a_row(cards: [Cloud]) {
 
   if cards.min_by(cloud => cloud.height) is some(lowest) {
     pigeonhole_in_range(cards, cloud => cloud.height, lowest.height, lowest.height + cards.size)
-    prove rises_from(cards, lowest.height)
   }
 }
 
