@@ -12,6 +12,8 @@ SPEC.md is a short brief, so these were decided here. The owner may want them ot
 - **Does rain matter?** The brief doesn't say. Here it soaks the giant below, and costs them points.
 - **What closes a day?** A giant calls the forecast, as a rummy player knocks, or else dusk falls.
 - **Who plays?** One person, against two giants that the program plays.
+- **Should the seed be shown before the game is over?** It's printed first, so that a game can be
+  repeated. It fixes every deal, so a player can look ahead by playing it in another window.
 
 ## Rules that must always hold
 1. A drifting cloud moves one seat and thickens by exactly one step each turn, until it's taken or
@@ -22,6 +24,8 @@ SPEC.md is a short brief, so these were decided here. The owner may want them ot
 5. My rivals play by my rules, and never see my hand or the pouch.
 6. A line that the game refuses costs me nothing.
 7. Every day ends, however anyone plays.
+8. Nothing that's printed during a day shows me the pouch, or a cloud that a rival was dealt or drew
+   and still holds. The forecast then shows every hand.
 
 ## Other rules that a player would notice
 The game's `rules` command gives the deck and the scoring. Besides those:

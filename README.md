@@ -35,21 +35,56 @@ Your hand is arranged for you, and before each drop you're shown where it would 
     Which cloud will you drop?
 
 ## What's proved
+These hold for every deal and every way to play.
+
+**The clouds**
+- A deal holds each of the pouch's 96 clouds once. A move changes only the mover's hand, and only by
+  the cloud picked up or dropped. The number of clouds in the pouch, the hands, the sky and the
+  puddles never changes.
 - At the end of each turn, and at no other time, the sky moves one seat. Each cloud in it keeps its
-  kind and grows by exactly one, except that a 14 leaves it. A take removes only the cloud taken.
-- In a scored hand, every card is either in exactly one set or loose, and no other choice of sets
-  leaves less loose weight. A bank is four or more of one kind. Recognizing a front is only tested.
-- A move changes only the mover's hand, and only by the cloud picked up or dropped. The number of
-  clouds in the pouch, the hands, the sky and the puddles never changes.
-- The view from a seat doesn't depend on the pouch or on the other hands. A rival's choice is a
-  function of that view alone.
-- A refused move changes nothing. A draw that starts a turn is never refused, and nor is then
-  dropping any cloud that you hold.
-- No day has more than 32 turns, and the pouch has a cloud for each.
-- Only the caller gains or loses by a call, and the winners are those with the least gloom.
+  kind and grows by exactly one, except that a 14 rains on the giant who plays next. Nothing else
+  rains. A take removes only the cloud taken.
+
+**The moves**
+- A move is accepted exactly when the rules allow it, and they're the same for all three giants. A
+  call needs hour 4 or later, no earlier call, and a loose weight of 3 or less after its drop.
+- A refused move changes nothing, and nor does any other line but `quit` and an accepted move.
+- A day has 30 turns, or ends two turns after a call, so none has fewer than 12 or more than 32. The
+  pouch has a cloud for each.
+- A rival never chooses a forbidden move. Before it calls, it weighs its hand by the rules, and drops
+  a cloud instead if its own guess was too low. The rivals' turns end, and can't crash the game
+  unless it runs out of stack or memory. They never play your turn, and the game only waits on yours.
+
+**The scores**
+- A bank is four or more of one kind, and a front is four or more heights in a row. In a scored
+  hand, every card is either in exactly one of those or loose, and no other choice of sets leaves
+  less loose weight.
+- A soaking costs 2. A call costs the caller 10 if either rival has less loose weight, and otherwise
+  takes off 5. Rain has no say in that, and nobody else gains or loses by it.
+- Closing a day adds each giant's loose weight, rain and call to their total. The winners are those
+  with the least gloom.
+
+**What's hidden**
+- A giant's view is their own hand and what lies open on the table. Neither the deal nor any move or
+  refusal lets the pouch or another hand into it, except for a cloud that they draw themselves. The
+  record of a draw says only who drew.
+- Each move that a rival makes is chosen from its own view alone.
+- The game's replies to you, hints included, are made from your view, the day's number and the
+  totals alone. Only a forecast shows more, and only of a day that's over.
+
+### Where the proofs stop
+- They're about the lines that the game returns, and not about their wording, or `main`, which reads
+  and prints them. That your own turns and the forecast never crash is only tested.
+- The rivals' open moves are fair clues to their hands. And the seed, which is printed at the start,
+  fixes every deal, so playing it again shows you the cards.
 
 ## What's only tested
-The shuffle, who gets soaked, when a call is allowed and whether it was right, adding up the gloom,
-how the rivals track and defend, reading commands, and all that's printed. The best arrangement is
-also compared with trying every way, and whole days with a plain account of each card. That a
-rival's move is legal is checked on every move, by the same code that checks yours.
+- Reading commands and options, and the wording of all that's printed.
+- What the table foretells: how a drop will reach each rival, whom it will soak, when it's your last
+  turn and when you could call. Those are compared with what the day then does.
+- What a rival is said to hold, and how the rivals track, defend and choose among the allowed moves.
+- That a seed repeats its deals however you play, and that each day is added to the totals once.
+  That the shuffle is even rests on Stet's library.
+
+The best arrangement is also compared with trying every way, and whole days with a plain account of
+each card.
