@@ -51,6 +51,15 @@ pub fn is_front(cards: [Cloud]) -> Bool {
 
 pub fn is_picked(picks: Picks, at: Int) -> Bool { 0 <= at < 16 and ((picks >> at) & 1) == 1 }
 
+// Any card can be added to any picks, so the claims about every `Picks` cover every choice of
+// cards.
+pub proof fn any_cards_can_be_picked(picks: Picks, added: Int, at: Int) {
+  require 0 <= added < largest_hand
+
+  claim not is_picked(0, at)
+  claim is_picked(picks | (u16(1) << added), at) == (at == added or is_picked(picks, at))
+}
+
 pub fn picked(hand: [Cloud], picks: Picks) -> List<Cloud> {
   claim result == range_list(0, hand.size).filter(at => is_picked(picks, at)).map(at => hand[at])
 
