@@ -51,9 +51,9 @@ These hold for every deal and every way to play.
 - A refused move changes nothing, and nor does any other line but `quit` and an accepted move.
 - A day has 30 turns, or ends two turns after a call, so none has fewer than 12 or more than 32. The
   pouch has a cloud for each.
-- A rival never chooses a forbidden move. Before it calls, it weighs its hand by the rules, and drops
-  a cloud instead if its own guess was too low. The rivals' turns end, and can't crash the game
-  unless it runs out of stack or memory. They never play your turn, and the game only waits on yours.
+- A rival never chooses a forbidden move. Before it calls, it weighs its hand by the rules, and just
+  drops a cloud if its own guess was too low. The rivals' turns end, and can't crash the game unless
+  it runs out of stack or memory. They never play your turn, and the game only waits on yours.
 
 **The scores**
 - A bank is four or more of one kind, and a front is four or more heights in a row. In a scored
