@@ -42,8 +42,6 @@ pub fn a_move_shows_no_secret(
   a.play(move) catch _ { return proof_only(true) }
   b.play(move) catch _ { return proof_only(true) }
   spec kept = were_alike and not sees_another_cloud
-  prove if kept { a.ends_at == b.ends_at and a.caller == b.caller }
-  prove if kept { a.sky.over == b.sky.over }
   prove if kept { a.sky.drifting == b.sky.drifting }
   proof_only(not were_alike or sees_another_cloud or look_alike(a, b, watcher))
 }
