@@ -88,6 +88,14 @@ test "with nothing loose, it lists every cloud to drop" {
   expect today.hand(:you).all(held => shown(today).contains("\n  {held} "))
 }
 
+test "it lists the best drop, even if that cloud is now in a set" {
+  // Without M12 there's no bank, but C4 V5 V6 M7 M8 make a front, which leaves 16.
+  var today = staged("M5 M7 M8 M12 S1 F2 C4 V5 V6", scattered, scattered, draws: "F8")
+  today.play(:draw)
+  expect shown(today).contains("  Bank     M5 M7 M8 M12\n")
+  expect shown(today).contains("  M12       16  M13        M14         you\n")
+}
+
 test "it foretells nothing after the day's end" {
   var today = staged(nearly, scattered, scattered, draws: "S14")
   for _ in 0..27 { pass(edit today) }
