@@ -1,5 +1,6 @@
 import ./day { Day }
-import ./helpers { at_hour_four, cloud, nearly, pass, scattered, staged }
+import ./forecast
+import ./helpers { at_hour_four, cloud, names_of, nearly, pass, scattered, staged }
 
 fn shown(today: Day) -> Text { table_for(view.of(today)).join("\n") }
 
@@ -78,6 +79,24 @@ test "it offers a call just where the rules allow one" {
     var trial = copy today, is_allowed = true
     trial.play(:call(held)) catch _ { is_allowed = false }
     expect table.contains("or: call {held}\n") == is_allowed
+  }
+}
+
+// The words on the table's one row for dropping this cloud.
+fn cells_for(table: [Text], held: Cloud) -> List<Text> {
+  rows = table.filter(line => line.starts_with("  {held} "))
+  expect rows.size == 1
+  rows[0].words().map(word => "{word}")[1..]
+}
+
+test "each cloud that you hold has a row, with the weight that it leaves" (hand: [Cloud; 10]) {
+  var today = staged(names_of(hand[..9]), scattered, scattered, draws: "{hand[9]}")
+  today.play(:draw)
+  table = table_for(view.of(today))
+  for held in hand {
+    var trial = copy today
+    trial.play(:drop(held))
+    expect cells_for(table, held)[0] == "{forecast.score(trial, :you).unmatched}"
   }
 }
 
