@@ -32,6 +32,7 @@ Your hand is arranged for you, and before each drop you're shown where it would 
       Drop  leaves  Grom sees  Hulda sees  rains on
       B1         1  B2         B3          Hulda     or: call B1
       V1         1  V2         V3          Hulda     or: call V1
+      ...
     Which cloud will you drop?
 
 ## What's proved

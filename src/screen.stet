@@ -90,14 +90,12 @@ fn arrival_cell(seen: View, cloud: Cloud, steps: Size) -> Text {
   if seen.on_arrival(cloud, steps) is some(later) { "{later}" } else { "-" }
 }
 
-// What follows from dropping each loose cloud, and each cloud that allows a call.
-fn drop_table(seen: View, arrangement: Arrangement) -> List<Text> {
-  loose = sets.picked(seen.hand, arrangement.loose)
+// What follows from dropping each cloud. The best drop may be one that's now in a set.
+fn drop_table(seen: View) -> List<Text> {
   var lines: List<Text> = ["  Drop  leaves  Grom sees  Hulda sees  rains on"]
   for cloud in Set.of(seen.hand.sorted_by(cloud => (cloud.height, Int(cloud.kind)))) {
     left = sets.unmatched_weight(day.without(seen.hand, cloud))
     may_call = seen.are_calls_open() and left <= day.most_to_call
-    if not (may_call or loose.is_empty() or loose.has(cloud)) { continue }
     target = if seen.rain_target(cloud) is some(seat) { name(seat) } else { "-" }
     cells = [
       "{cloud}".pad_end(4),
@@ -114,11 +112,8 @@ fn drop_table(seen: View, arrangement: Arrangement) -> List<Text> {
 
 // All that the player needs for their next move, and then the question.
 pub fn table_for(seen: View) -> List<Text> {
-  arrangement = sets.arrange(seen.hand)
-  hand = layout(seen.hand, arrangement) + [row("By kind", by_kind(seen.hand))]
-  if seen.phase is :dropping {
-    return hand + drop_table(seen, arrangement) + [question(seen)]
-  }
+  hand = layout(seen.hand, sets.arrange(seen.hand)) + [row("By kind", by_kind(seen.hand))]
+  if seen.phase is :dropping { return hand + drop_table(seen) + [question(seen)] }
 
   ending = if seen.is_last_turn() { ": your last turn" } else { " of {day.hours}" }
   hour = "Hour {day.hour_of(seen.turn)}{ending}"

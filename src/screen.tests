@@ -38,13 +38,17 @@ test "it shows what both rivals hold, and asks about a sky of one cloud" {
   expect shown(today).ends_with("\nDraw, or take a cloud from the sky?")
 }
 
-test "before a drop, it shows where each loose cloud would go" {
+test "before a drop, it shows where each cloud would go" {
   var today = staged(nearly, scattered, scattered, draws: "S14")
   today.play(:draw)
   expect shown(today).ends_with("""
       Drop  leaves  Grom sees  Hulda sees  rains on
       A1        50  A2         A3          Hulda
       F3        48  F4         F5          you
+      B5        72  B6         B7          Grom
+      C6        71  C7         C8          you
+      H7        70  H8         H9          Hulda
+      M8        69  M9         M10         Grom
       F10       41  F11        F12         Hulda
       V11       40  V12        V13         Grom
       F12       39  F13        F14         you
