@@ -1,5 +1,6 @@
 import ./clouds { Cloud }
 import ./day { Day }
+import ./seats { Seat }
 
 pub fn cloud(name: Str) -> Cloud { clouds.parse(name) else panic("not a cloud's name") }
 
@@ -14,9 +15,9 @@ pub const nearly = "B5 C6 H7 M8 F3 F10 F12 A1 V11"
 // No four of these make a set.
 pub const scattered = "A1 A2 B4 B5 C7 C8 H10 H11 M11"
 
-// A day that you lead, with these hands, in which every draw is the same cloud.
-pub fn staged(yours: Str, groms: Str, huldas: Str, draws: Str) -> Day {
-  Day.deal(cards("{yours} {groms} {huldas}") + List.filled(40, cloud(draws)), :you)
+// A day with these hands, in which every draw is the same cloud.
+pub fn staged(yours: Str, groms: Str, huldas: Str, draws: Str, leader: Seat = :you) -> Day {
+  Day.deal(cards("{yours} {groms} {huldas}") + List.filled(40, cloud(draws)), leader)
 }
 
 // Draws, and drops what was drawn.

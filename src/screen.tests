@@ -128,6 +128,19 @@ test "it foretells nothing after the day's end" {
   expect shown(today).contains("F13        F14         you\n")
 }
 
+test "it warns that a call in the last hour will soak you" {
+  hand = "B5 C6 H7 M8 F3 F10 F12 A1 V12"
+  var today = staged(hand, scattered, scattered, draws: "F1", leader: :hulda)
+  for _ in 0..28 { pass(edit today) }
+  today.play(:draw)
+  offer = table_for(view.of(today)).filter(line => line.contains("call V12")).join("\n")
+
+  today.play(:call(cloud("V12")))
+  for _ in 0..2 { pass(edit today) }
+  expect today.history.has(:rained(:you, cloud("V14")))
+  expect offer.contains(" V13        V14         you")
+}
+
 test "a turn is told on one line" {
   events: List<Event> = [
     :dropped(:you, cloud("A3")),
