@@ -1,3 +1,4 @@
+import ./commands
 import ./day { Day }
 import ./forecast
 import ./helpers { at_hour_four, cloud, names_of, nearly, pass, scattered, staged }
@@ -86,11 +87,15 @@ test "it offers a call just where the rules allow one" {
   }
 }
 
-// The words on the table's one row for dropping this cloud.
-fn cells_for(table: [Text], held: Cloud) -> List<Text> {
-  rows = table.filter(line => line.starts_with("  {held} "))
+// What the table's one row for this move says: the weight left, what each rival sees, and the rain.
+fn cells_for(table: [Text], move: Move) -> List<Text> {
+  rows = table.filter(line => match move {
+    :drop(held) => line.starts_with("  {held} ")
+    else => line.ends_with(commands.line_for(move))
+  })
+
   expect rows.size == 1
-  rows[0].words().map(word => "{word}")[1..]
+  rows[0].words().map(word => "{word}")[1..5]
 }
 
 test "each cloud that you hold has a row, with the weight that it leaves" (hand: [Cloud; 10]) {
@@ -100,7 +105,7 @@ test "each cloud that you hold has a row, with the weight that it leaves" (hand:
   for held in hand {
     var trial = copy today
     trial.play(:drop(held))
-    expect cells_for(table, held)[0] == "{forecast.score(trial, :you).unmatched}"
+    expect cells_for(table, :drop(held))[0] == "{forecast.score(trial, :you).unmatched}"
   }
 }
 
@@ -139,6 +144,32 @@ test "it warns that a call in the last hour will soak you" {
   for _ in 0..2 { pass(edit today) }
   expect today.history.has(:rained(:you, cloud("V14")))
   expect offer.contains(" V13        V14         you")
+}
+
+test "each move's row says what then happens, on any turn when you could call" {
+  // The only curl is the one under test, and it leaves a loose weight of 1.
+  turn = each(9..30)
+  curl = Cloud { kind: :curl, height: each(1..=14) }
+  move = each(Move.drop(curl), :call(curl))
+  hand = "B5 B6 B7 B8 F3 F10 F12 A1 {curl}"
+  var today = staged(hand, nearly, nearly, draws: "F1", leader: seats.after(:you, 30 - turn))
+  for _ in 0..turn { pass(edit today) }
+  today.play(:draw)
+  foretold = cells_for(table_for(view.of(today)), move)
+
+  today.play(move)
+  var offered: List<Text> = ["-", "-", "-"]
+  while today.phase() is not :over {
+    if today.turn <= turn + 2
+        and today.sky.drifting.first_where(one => one.kind is :curl) is some(seen) {
+      offered[Int(today.sky.over)] = "{seen}"
+    }
+
+    pass(edit today)
+  }
+
+  soaked = Seat.all.first_where(seat => today.puddles[Int(seat)].has(cloud("C14")))
+  expect foretold[1..] == [offered[1], offered[2], soaked.map(seat => "{name(seat)}") else "-"]
 }
 
 test "a turn is told on one line" {
