@@ -22,17 +22,21 @@ Type one command on each line.
 | `call F7` | drops it and calls the forecast: from hour 4, with a loose weight of 3 or less |
 | `look`, `hint`, `rules`, `help`, `quit` | `rules` has all the rules, on one screen |
 
-Your hand is arranged for you, and before each drop you're shown where it would go:
+Your hand is arranged for you, and before each drop or call you're shown where each cloud would go,
+if nobody takes it and no rival calls:
 
     You take V8.
       Front    S6 V7 V8 C9
       Front    B4 B5 M6 A7
       Loose    B1 V1  (weight 2)
       By kind  A7 | B1 B4 B5 | C9 | M6 | S6 | V1 V7 V8
-      Drop  leaves  Grom sees  Hulda sees  rains on
-      B1         1  B2         B3          Hulda     or: call B1
-      V1         1  V2         V3          Hulda     or: call V1
+      Move      leaves  Grom sees  Hulda sees  rains on
+      drop B1        1  B2         B3          Hulda
+      drop V1        1  V2         V3          Hulda
       ...
+      drop C9       15  C10        C11         you
+      call B1        1  B2         B3          -
+      call V1        1  V2         V3          -
     Which cloud will you drop?
 
 ## What's proved
@@ -81,8 +85,9 @@ These hold for every deal and every way to play.
 
 ## What's only tested
 - Reading commands and options, and the wording of all that's printed.
-- What the table foretells: how a drop will reach each rival, whom it will soak, when it's your last
-  turn and when you could call. Those are compared with what the day then does.
+- What the table foretells: what each drop or call leaves, how its cloud will reach each rival, whom
+  it will soak, when it's your last turn and when you could call. Those are compared with what the
+  day then does.
 - What a rival is said to hold, and how the rivals track, defend and choose among the allowed moves.
 - That a seed repeats its deals however you play, and that each day is added to the totals once.
   That the shuffle is even rests on Stet's library.

@@ -1,5 +1,6 @@
 // Words for what happens at the table. Each function returns whole lines, without a last newline.
 import ./clouds { Cloud, Kind }
+import ./commands
 import ./day { Event, Move, Refusal }
 import ./seats { Seat }
 import ./sets { Arrangement }
@@ -90,30 +91,36 @@ fn arrival_cell(seen: View, cloud: Cloud, steps: Size) -> Text {
   if seen.on_arrival(cloud, steps) is some(later) { "{later}" } else { "-" }
 }
 
-// What follows from dropping each cloud. The best drop may be one that's now in a set.
-fn drop_table(seen: View) -> List<Text> {
-  var lines: List<Text> = ["  Drop  leaves  Grom sees  Hulda sees  rains on"]
+fn move_row(seen: View, move: Move, cloud: Cloud, left: Int) -> Text {
+  cells = [
+    commands.line_for(move).pad_end(8),
+    "{left}".pad_start(6),
+    arrival_cell(seen, cloud, 1).pad_end(9),
+    arrival_cell(seen, cloud, 2).pad_end(10),
+    if seen.rain_target(cloud) is some(seat) { "{name(seat)}" } else { "-" },
+  ]
+  "  {cells.join("  ")}"
+}
+
+// What follows from each drop, and then from each call. The best cloud to let go may be one that's
+// now in a set.
+fn move_table(seen: View) -> List<Text> {
+  var drops = List<Text>(), calls = List<Text>()
   for cloud in Set.of(seen.hand.sorted_by(cloud => (cloud.height, Int(cloud.kind)))) {
     left = sets.unmatched_weight(day.without(seen.hand, cloud))
-    may_call = seen.are_calls_open() and left <= day.most_to_call
-    target = if seen.rain_target(cloud) is some(seat) { name(seat) } else { "-" }
-    cells = [
-      "{cloud}".pad_end(4),
-      "{left}".pad_start(6),
-      arrival_cell(seen, cloud, 1).pad_end(9),
-      arrival_cell(seen, cloud, 2).pad_end(10),
-      if may_call { "{target.pad_end(8)}  or: call {cloud}" } else { "{target}" },
-    ]
-    lines.push("  {cells.join("  ")}")
+    drops.push(move_row(seen, :drop(cloud), cloud, left))
+    if seen.are_calls_open() and left <= day.most_to_call {
+      calls.push(move_row(seen.if_calling(), :call(cloud), cloud, left))
+    }
   }
 
-  lines
+  ["  Move      leaves  Grom sees  Hulda sees  rains on"] + drops + calls
 }
 
 // All that the player needs for their next move, and then the question.
 pub fn table_for(seen: View) -> List<Text> {
   hand = layout(seen.hand, sets.arrange(seen.hand)) + [row("By kind", by_kind(seen.hand))]
-  if seen.phase is :dropping { return hand + drop_table(seen) + [question(seen)] }
+  if seen.phase is :dropping { return hand + move_table(seen) + [question(seen)] }
 
   ending = if seen.is_last_turn() { ": your last turn" } else { " of {day.hours}" }
   hour = "Hour {day.hour_of(seen.turn)}{ending}"

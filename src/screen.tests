@@ -1,4 +1,3 @@
-import ./commands
 import ./day { Day }
 import ./forecast
 import ./helpers { at_hour_four, cloud, names_of, nearly, pass, scattered, staged }
@@ -43,17 +42,17 @@ test "before a drop, it shows where each cloud would go" {
   var today = staged(nearly, scattered, scattered, draws: "S14")
   today.play(:draw)
   expect shown(today).ends_with("""
-      Drop  leaves  Grom sees  Hulda sees  rains on
-      A1        50  A2         A3          Hulda
-      F3        48  F4         F5          you
-      B5        72  B6         B7          Grom
-      C6        71  C7         C8          you
-      H7        70  H8         H9          Hulda
-      M8        69  M9         M10         Grom
-      F10       41  F11        F12         Hulda
-      V11       40  V12        V13         Grom
-      F12       39  F13        F14         you
-      S14       37  -          -           Grom
+      Move      leaves  Grom sees  Hulda sees  rains on
+      drop A1       50  A2         A3          Hulda
+      drop F3       48  F4         F5          you
+      drop B5       72  B6         B7          Grom
+      drop C6       71  C7         C8          you
+      drop H7       70  H8         H9          Hulda
+      drop M8       69  M9         M10         Grom
+      drop F10      41  F11        F12         Hulda
+      drop V11      40  V12        V13         Grom
+      drop F12      39  F13        F14         you
+      drop S14      37  -          -           Grom
     Which cloud will you drop?
     """)
 }
@@ -65,7 +64,7 @@ test "it points out a call, once calls are open" {
 
   var today = at_hour_four(nearly, scattered, scattered, draws: "F1")
   today.play(:draw)
-  expect shown(today).contains("Grom      or: call V11\n")
+  expect shown(today).contains("\n  call V11       1  V12        V13         -\n")
   expect shown(today).count("call") == 1
 }
 
@@ -83,19 +82,15 @@ test "it offers a call just where the rules allow one" {
   for held in today.hand(:you) {
     var trial = copy today, is_allowed = true
     trial.play(:call(held)) catch _ { is_allowed = false }
-    expect table.contains("or: call {held}\n") == is_allowed
+    expect table.contains("\n  call {held} ") == is_allowed
   }
 }
 
 // What the table's one row for this move says: the weight left, what each rival sees, and the rain.
 fn cells_for(table: [Text], move: Move) -> List<Text> {
-  rows = table.filter(line => match move {
-    :drop(held) => line.starts_with("  {held} ")
-    else => line.ends_with(commands.line_for(move))
-  })
-
+  rows = table.filter(line => line.starts_with("  {commands.line_for(move)} "))
   expect rows.size == 1
-  rows[0].words().map(word => "{word}")[1..5]
+  rows[0].words().map(word => "{word}")[2..]
 }
 
 test "each cloud that you hold has a row, with the weight that it leaves" (hand: [Cloud; 10]) {
@@ -113,7 +108,7 @@ test "with nothing loose, it lists every cloud to drop" {
   var today = staged("B5 C6 H7 M8 S9 F1 F11 F12 F13", scattered, scattered, draws: "F14")
   today.play(:draw)
   expect shown(today).contains("  Loose    none\n")
-  expect today.hand(:you).all(held => shown(today).contains("\n  {held} "))
+  expect today.hand(:you).all(held => shown(today).contains("\n  drop {held} "))
 }
 
 test "it lists the best drop, even if that cloud is now in a set" {
@@ -121,7 +116,7 @@ test "it lists the best drop, even if that cloud is now in a set" {
   var today = staged("M5 M7 M8 M12 S1 F2 C4 V5 V6", scattered, scattered, draws: "F8")
   today.play(:draw)
   expect shown(today).contains("  Bank     M5 M7 M8 M12\n")
-  expect shown(today).contains("  M12       16  M13        M14         you\n")
+  expect shown(today).contains("  drop M12      16  M13        M14         you\n")
 }
 
 test "it foretells nothing after the day's end" {

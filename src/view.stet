@@ -35,6 +35,10 @@ pub fn View.are_calls_open(self) -> Bool {
   @caller is none and day.hour_of(@turn) >= day.first_hour_to_call
 }
 
+// The view to judge a call's cloud by. A call leaves each rival one turn, which brings the day's
+// end nearer or, in the last hour, may put it off.
+pub fn View.if_calling(self) -> View { View { ..self, turns_after: 2, caller: @seat } }
+
 // What a cloud dropped now will be when it's offered this many turns later, if it ever is.
 pub fn View.on_arrival(self, cloud: Cloud, steps: Size) -> Cloud? {
   if steps <= @turns_after { sky.after(cloud, steps) } else { none }
