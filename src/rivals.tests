@@ -66,6 +66,21 @@ test "a rival would rather soak another giant than itself" {
   expect choice_between("F12 V11", each(Seat.grom, :hulda), []) == :drop(cloud("V11"))
 }
 
+test "a rival doesn't call with the cloud that soaks it, when another does as well" {
+  // Without V12, F7 or M1, nothing is loose.
+  hand = "V12 F7 B8 H9 V10 B11 M1 F2 F3"
+  var today = at_hour_four(scattered, hand, scattered, draws: "F4")
+  pass(edit today)
+  today.play(:draw)
+  today.play(next_move(today))
+  for _ in 0..2 { pass(edit today) }
+  expect today.caller == :grom and not today.history.has(:rained(:grom, cloud("V14")))
+}
+
+test "a rival holds back the kind that you collect when it calls, too" {
+  expect choice_between("F1 V1", :hulda, [:grabbed(:you, cloud("F9"))]) == :call(cloud("V1"))
+}
+
 test "the threat of a soaking tips a rival into taking a cloud" {
   // Either cloud would complete a bank, and save as much as the other. Only the 12 is due on Grom.
   seen = View {
