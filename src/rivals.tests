@@ -81,6 +81,47 @@ test "a rival holds back the kind that you collect when it calls, too" {
   expect choice_between("F1 V1", :hulda, [:grabbed(:you, cloud("F9"))]) == :call(cloud("V1"))
 }
 
+// A cloud no higher than this reaches both rivals.
+type Puff = Int where 1 <= it <= clouds.highest_puff
+
+test "of two equal strays, a rival keeps the kind that's collected, whether it drops or calls" (
+  taken: clouds.Height,
+  heavy: Puff,
+) {
+  seat = each(Seat.grom, :hulda)
+  took: List<Event> = [:grabbed(seats.after(seat, each(1, 2)), cloud("F{taken}"))]
+  height = each(1, 3, heavy)
+  move = choice_between(each("F{height} V{height}", "V{height} F{height}"), seat, took)
+  expect move is :drop(let_go) | :call(let_go) and let_go.kind is :veil
+}
+
+test "a rival with a cloud to spare in each set never has its call rain on it" (
+  heights: [clouds.Height; 9],
+  twelve_at: u8,
+) {
+  // Two banks of five, so any cloud can go. Only a 12 would burst over the caller.
+  var hand = List.filled_by(9, at => Cloud {
+    kind: if at < 5 { :billow } else { :curl },
+    height: heights[at],
+  })
+
+  hand.insert(twelve_at % 10, cloud("C12"))
+  turn = each(10, 28, 29)
+  seen = View {
+    seat: each(Seat.grom, :hulda),
+    hand,
+    sky: [],
+    phase: :dropping,
+    turn,
+    turns_after: 29 - turn,
+    caller: none,
+    history: [],
+  }
+
+  move = choose(seen)
+  expect move is :call(let_go) and (let_go.height != 12 or heights.all(height => height == 12))
+}
+
 test "the threat of a soaking tips a rival into taking a cloud" {
   // Either cloud would complete a bank, and save as much as the other. Only the 12 is due on Grom.
   seen = View {
