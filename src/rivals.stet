@@ -98,8 +98,11 @@ fn best_call(seen: View) -> Cloud? {
 
   nerve = temper_of(seen.seat).calls_with
   guesses = prospects.burdens(seen.hand, is_last_turn: true)
-  at = try guesses.find_min_by(guess => guess)
-  if guesses[at] > nerve * point { return none }
-  cloud = seen.hand[at]
+  if guesses.all(guess => guess > nerve * point) { return none }
+
+  // Of the clouds that leave the least, let go the one that does the least harm aloft.
+  calling = seen.if_calling()
+  ranks = List.filled_by(guesses.size, at => (guesses[at], cost_aloft(calling, seen.hand[at])))
+  cloud = seen.hand[ranks.find_min_by(rank => rank) else panic("a hand isn't empty")]
   if sets.unmatched_weight(day.without(seen.hand, cloud)) <= nerve { cloud } else { none }
 }
