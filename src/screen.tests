@@ -167,6 +167,18 @@ test "each move's row says what then happens, on any turn when you could call" {
   expect foretold[1..] == [offered[1], offered[2], soaked.map(seat => "{name(seat)}") else "-"]
 }
 
+test "it doesn't promise a last turn that a rival's call can follow with another" {
+  var today = staged(scattered, nearly, scattered, draws: "F1")
+  for _ in 0..27 { pass(edit today) }
+  before = shown(today)
+  pass(edit today)
+  today.play(:draw)
+  today.play(:call(cloud("V11")))
+  pass(edit today)
+  expect shown(today).starts_with("\nHour 11: your last turn\n")
+  expect not before.contains("your last turn\n")
+}
+
 test "a turn is told on one line" {
   events: List<Event> = [
     :dropped(:you, cloud("A3")),
