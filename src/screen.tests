@@ -179,6 +179,27 @@ test "it doesn't promise a last turn that a rival's call can follow with another
   expect not before.contains("your last turn\n")
 }
 
+test "the hour says whether you'll play again, whoever leads and whenever a rival calls" {
+  var today = staged(scattered, nearly, nearly, draws: "F1", leader: each(Seat.all))
+  call_from = each(9..=30)  // From 30, nobody calls.
+  var hours = List<Text>()
+  while today.phase() is not :over {
+    if today.sky.over is :you { hours.push(table_for(view.of(today))[1]) }
+    if today.sky.over is not :you and today.turn >= call_from and today.caller is none {
+      today.play(:draw)
+      today.play(:call(cloud("V11")))
+    } else {
+      pass(edit today)
+    }
+  }
+
+  expect hours[hours.size - 1].contains("your last turn")
+  expect not hours[..hours.size - 1].any(hour => hour.ends_with("your last turn"))
+
+  // After a call, nothing can put the end off.
+  if today.caller is not none { expect hours[hours.size - 1].ends_with("your last turn") }
+}
+
 test "a turn is told on one line" {
   events: List<Event> = [
     :dropped(:you, cloud("A3")),
