@@ -117,14 +117,20 @@ fn move_table(seen: View) -> List<Text> {
   ["  Move      leaves  Grom sees  Hulda sees  rains on"] + drops + calls
 }
 
+// A rival who has yet to play in the last hour can still call, which gives you another turn.
+fn heading(seen: View) -> Text {
+  hour = "Hour {day.hour_of(seen.turn)}"
+  if not seen.is_last_turn() { return "{hour} of {day.hours}" }
+  is_certain = seen.caller is not none or seen.turns_after == 0
+  "{hour}: your last turn{if is_certain { "" } else { ", unless a rival calls" }}"
+}
+
 // All that the player needs for their next move, and then the question.
 pub fn table_for(seen: View) -> List<Text> {
   hand = layout(seen.hand, sets.arrange(seen.hand)) + [row("By kind", by_kind(seen.hand))]
   if seen.phase is :dropping { return hand + move_table(seen) + [question(seen)] }
 
-  ending = if seen.is_last_turn() { ": your last turn" } else { " of {day.hours}" }
-  hour = "Hour {day.hour_of(seen.turn)}{ending}"
-  ["", hour] + holding_rows(seen) + [sky_row(seen)] + hand + [question(seen)]
+  ["", heading(seen)] + holding_rows(seen) + [sky_row(seen)] + hand + [question(seen)]
 }
 
 pub fn question(seen: View) -> Text {

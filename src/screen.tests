@@ -122,7 +122,7 @@ test "it lists the best drop, even if that cloud is now in a set" {
 test "it foretells nothing after the day's end" {
   var today = staged(nearly, scattered, scattered, draws: "S14")
   for _ in 0..27 { pass(edit today) }
-  expect shown(today).starts_with("\nHour 10: your last turn\n")
+  expect shown(today).starts_with("\nHour 10: your last turn, unless a rival calls\n")
   today.play(:draw)
   expect shown(today).contains("V12        V13         -\n")
   expect shown(today).contains("F13        F14         you\n")
@@ -196,8 +196,9 @@ test "the hour says whether you'll play again, whoever leads and whenever a riva
   expect hours[hours.size - 1].contains("your last turn")
   expect not hours[..hours.size - 1].any(hour => hour.ends_with("your last turn"))
 
-  // After a call, nothing can put the end off.
-  if today.caller is not none { expect hours[hours.size - 1].ends_with("your last turn") }
+  // Nothing can put the end off after a call, or if yours is the day's last turn.
+  is_certain = today.caller is not none or today.sky.over is :grom
+  expect hours[hours.size - 1].ends_with("your last turn") == is_certain
 }
 
 test "a turn is told on one line" {
