@@ -42,6 +42,19 @@ test "a day without a call ends at dusk" {
   expect forecast_for(today, forecast.scores(today))[1] == "Dusk falls. THE FORECAST"
 }
 
+test outlook {
+  0  => "glorious, not a stray cloud anywhere"
+  1  => "fair, with a wisp or two"
+  3  => "fair, with a wisp or two"
+  4  => "bright spells, some cloud"
+  12 => "bright spells, some cloud"
+  13 => "overcast, with drizzle later"
+  25 => "overcast, with drizzle later"
+  26 => "squally; bring the sheep in"
+  45 => "squally; bring the sheep in"
+  46 => "thunder, hail and a plague of frogs"
+}
+
 expect standings([12, -4, 30]) == "Total gloom: Grom -4, you 12, Hulda 30."
 expect verdict([1, 2, 3]).starts_with("You win!")
 expect verdict([3, 2, 1]).starts_with("Hulda wins")

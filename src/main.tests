@@ -35,6 +35,13 @@ test "the rules and the help fit 80 columns" with scenarios {
   })
 }
 
+test "a game may have any number of days" with scenarios {
+  with_tool(() => {
+    days = each(1, 101, Int.max_value())
+    expect run_command("--days {days}").stdout.contains("\n=== Day 1 of {days}. You lead. ===\n")
+  })
+}
+
 test "a wrong option is refused" with scenarios {
   with_tool(() => {
     run = run_command(each("--days 0", "--days x", "--seed -1", "extra"))
