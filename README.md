@@ -57,8 +57,10 @@ These hold for every deal and every way to play.
 - A day has 30 turns, or ends two turns after a call, so none has fewer than 12 or more than 32. The
   pouch has a cloud for each.
 - A rival never chooses a forbidden move. Before it calls, it weighs its hand by the rules, and just
-  drops a cloud if its own guess was too low. The rivals' turns end, and can't crash the game unless
-  it runs out of stack or memory. They never play your turn, and the game only waits on yours.
+  drops a cloud if its own guess was too low. The rivals never play your turn, and the game only
+  waits on yours.
+- Every line gets a reply. No turn, hint or forecast can crash the game, unless it runs out of stack
+  or memory, or a total overflows, which would take more days than anyone could play.
 
 **The scores**
 - A bank is four or more of one kind, and a front is four or more heights in a row. In a scored
@@ -79,7 +81,7 @@ These hold for every deal and every way to play.
 
 ### Where the proofs stop
 - They're about the lines that the game returns, and not about their wording, or `main`, which reads
-  and prints them. That your own turns and the forecast never crash is only tested.
+  and prints them.
 - The rivals' open moves are fair clues to their hands. And the seed, which is printed at the start,
   fixes every deal, so playing it again shows you the cards.
 

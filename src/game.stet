@@ -6,7 +6,7 @@ import ./bulletin
 import ./clouds
 import ./commands
 import ./day { Day, Move }
-import ./forecast
+import ./forecast { Score }
 import ./guide
 import ./rivals
 import ./screen
@@ -27,7 +27,11 @@ pub type Game {
   claim @is_over or (@today.sky.over is :you and @today.phase() is not :over)
   claim @number <= @days
 
-pub fn Game.new(seed: u64, days: Days) -> Game { Game { seed, days, today: deal(seed, 1) } }
+pub fn Game.new(seed: u64, days: Days) -> Game {
+  claim never panics
+
+  Game { seed, days, today: deal(seed, 1) }
+}
 
 // A day's cards depend only on the seed and the day's number.
 fn deal(seed: u64, number: Days) -> Day {
@@ -49,6 +53,8 @@ fn leader(number: Days) -> Seat { seats.after(:you, (number - 1) % 3) }
 pub fn Game.opening(self) -> List<Text> uses nothing {
   require not @is_over
 
+  claim never panics except ["deep recursion"]
+
   [guide.welcome()] + dawn(@number, @days) + screen.table_for(view.of(@today))
 }
 
@@ -60,6 +66,7 @@ pub fn Game.respond(edit self, line: Str) -> List<Text> uses nothing {
   require not @is_over
 
   claim terminates
+  claim never panics except ["deep recursion", add_gloom]
 
   // Your move is the one that you typed, and a rival's is the one that it chooses from its own
   // view.
@@ -198,6 +205,9 @@ fn close_day(today: Day, edit gloom: [Int; 3]) -> List<Text> {
   }
 
   scores = forecast.scores(today)
-  for at, score in scores { gloom[at] += score.gloom() }
+  for at, score in scores { gloom[at] = add_gloom(gloom[at], score) }
   bulletin.forecast_for(today, scores) + ["", bulletin.standings(gloom)]
 }
+
+// A game has no limit on its days, so this could overflow, after some 10^16 of them.
+fn add_gloom(total: Int, score: Score) -> Int { total + score.gloom() }
