@@ -14,6 +14,11 @@ SPEC.md is a short brief, so these were decided here. The owner may want them ot
 - **Who plays?** One person, against two giants that the program plays.
 - **Should the seed be shown before the game is over?** It's printed first, so that a game can be
   repeated. It fixes every deal, so a player can look ahead by playing it in another window.
+  It could be printed at the end instead, and would then have to be drawn from more than a million,
+  or your first hand would give it away.
+- **Should a rival waste a turn?** About one turn in a hundred, a rival takes a cloud and drops the
+  same one. Mostly it's a 9 or a 12 that was due to soak it, and still is. A hint can advise that
+  too. The rivals would play a little better if they drew instead.
 
 ## Rules that must always hold
 1. A drifting cloud moves one seat and thickens by exactly one step each turn, until it's taken or
@@ -40,6 +45,8 @@ The game's `rules` command gives the deck and the scoring. Besides those:
   loose weight. Rain doesn't count toward that.
 - With no call, a day ends after 10 hours. A call always gives both rivals a turn, even after that.
 - The lead passes from you to Grom to Hulda, a day at a time, and an hour begins with the leader.
+- A rival that calls leaves as little loose weight as it can. Between equal ways to do that, it
+  weighs feeding you against being soaked, as it does for any drop.
 - Giants who tie for the least gloom share the win.
 - A seed and a day's number fix that day's deal, however earlier days were played.
 - Commands ignore case, an empty line is `look`, and the end of the input is `quit`. Nothing is saved.
