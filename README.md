@@ -59,8 +59,8 @@ These hold for every deal and every way to play.
 - A rival never chooses a forbidden move. Before it calls, it weighs its hand by the rules, and just
   drops a cloud if its own guess was too low. The rivals never play your turn, and the game only
   waits on yours.
-- Every line gets a reply. No turn, hint or forecast can crash the game, unless it runs out of stack
-  or memory, or a total overflows, which would take more days than anyone could play.
+- No turn, hint or forecast can hang the game. Nor can one crash it, unless it runs out of stack or
+  memory, or a total overflows, which would take more days than anyone could play.
 
 **The scores**
 - A bank is four or more of one kind, and a front is four or more heights in a row. In a scored

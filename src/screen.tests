@@ -164,7 +164,7 @@ test "each move's row says what then happens, on any turn when you could call" {
   }
 
   soaked = Seat.all.first_where(seat => today.puddles[Int(seat)].has(cloud("C14")))
-  expect foretold[1..] == [offered[1], offered[2], soaked.map(seat => "{name(seat)}") else "-"]
+  expect foretold == ["1", offered[1], offered[2], soaked.map(seat => "{name(seat)}") else "-"]
 }
 
 test "it doesn't promise a last turn that a rival's call can follow with another" {
