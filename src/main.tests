@@ -48,3 +48,51 @@ test "a wrong option is refused" with scenarios {
     expect run.exit_code == 2 and run.stdout == ""
   })
 }
+
+// What a game prints for these lines, which are separated by commas, until the player leaves.
+fn transcript(seed: Int, typed: Str) -> Text {
+  run = run_command("--seed {seed}", input: "{typed.replace(", ", "\n")}\nquit\n")
+  expect run.exit_code == 0 and run.stderr == ""
+  run.stdout
+}
+
+test "a hint passes over a cloud that it would only drop again" with scenarios {
+  with_tool(() => {
+    printed = transcript(13, "draw, drop M10, hint")
+    expect printed.contains("\n  Sky      V12 (due to soak you)\n")
+    expect printed.contains("\nThe wind whispers: draw\n")
+  })
+}
+
+test "a hint passes over a cloud that it would only call with" with scenarios {
+  with_tool(() => {
+    printed = transcript(57, "draw, drop C1, draw, drop B12, take F4, drop F10, hint")
+    expect printed.contains("\n  Sky      V10  A12 (due to soak you)  F13\n")
+    expect printed.contains("\nThe wind whispers: draw\n")
+  })
+}
+
+test "a rival passes over a cloud that it would only drop again" with scenarios {
+  with_tool(() => {
+    expect transcript(568, "draw, drop H10").contains("""
+      You drop H10.
+      Grom draws from the pouch and drops B11.
+      Hulda draws from the pouch and drops F2.
+
+      Hour 2 of 10
+        Sky      F3 (due to soak you)  H13  B13
+      """)
+  })
+}
+
+test "you may take a cloud against advice, and then be told to drop it" with scenarios {
+  with_tool(() => {
+    expect transcript(13, "draw, drop M10, take V12, hint, drop V12").contains("""
+      The wind whispers: drop V12
+      Which cloud will you drop?
+      You drop V12.
+      Grom takes V13 from the sky and drops C1.
+      Hulda takes C2 from the sky and drops C6.
+      """)
+  })
+}
