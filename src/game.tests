@@ -69,3 +69,16 @@ test "a rival does hold each cloud that the table says it does" (seed: u64) {
     _ = game.respond(commands.line_for(rivals.choose(view.of(game.today))))
   }
 }
+
+test "when you follow the hints, nobody lets go the cloud that they've just taken" (seed: u64) {
+  var game = Game.new(seed, 3), taken = ""
+  for line in play_out(edit game) {
+    match line.trim_suffix(".").words().list() {
+      ["You", "draw", _] => taken = ""
+      ["You", "take", name] => taken = name
+      ["You", "drop", name] => expect name != taken
+      [_, "takes", name, "from", "the", "sky", "and", "drops", dropped] => expect dropped != name
+      else => {}
+    }
+  }
+}
