@@ -16,9 +16,6 @@ SPEC.md is a short brief, so these were decided here. The owner may want them ot
   repeated. It fixes every deal, so a player can look ahead by playing it in another window.
   It could be printed at the end instead, and would then have to be drawn from more than a million,
   or your first hand would give it away.
-- **Should a rival waste a turn?** About one turn in a hundred, a rival takes a cloud and drops the
-  same one. Mostly it's a 9 or a 12 that was due to soak it, and still is. A hint can advise that
-  too. The rivals would play a little better if they drew instead.
 
 ## Rules that must always hold
 1. A drifting cloud moves one seat and thickens by exactly one step each turn, until it's taken or
@@ -31,6 +28,8 @@ SPEC.md is a short brief, so these were decided here. The owner may want them ot
 7. Every day ends, however anyone plays.
 8. Nothing that's printed during a day shows me the pouch, or a cloud that a rival was dealt or drew
    and still holds. The forecast then shows every hand.
+9. No rival, and no player who follows the hints, takes a cloud from the sky and lets it go in the
+   same turn, by a drop or a call. Two clouds of equal kind and height count as the same cloud.
 
 ## Other rules that a player would notice
 The game's `rules` command gives the deck and the scoring. Besides those:
@@ -39,7 +38,9 @@ The game's `rules` command gives the deck and the scoring. Besides those:
 - The sky also drifts after a day's last turn, so rain can fall then.
 - A cloud that's taken stops thickening, and keeps its height. So a hand may hold two equal clouds,
   which are separate cards.
-- You may drop the cloud that you've just taken.
+- You may drop the cloud that you've just taken. If you took it against advice, a hint may say to.
+- A rival or a hint passes over a cloud that it wouldn't keep. It chooses among the others in the
+  sky, and draws if none is worth taking.
 - Fronts don't wrap round from 14 to 1.
 - A right call is -5 gloom, and a wrong one +10. It's wrong only if a rival ends with strictly less
   loose weight. Rain doesn't count toward that.

@@ -59,6 +59,8 @@ These hold for every deal and every way to play.
 - A rival never chooses a forbidden move. Before it calls, it weighs its hand by the rules, and just
   drops a cloud if its own guess was too low. The rivals never play your turn, and the game only
   waits on yours.
+- A rival that takes a cloud from the sky doesn't let it or its equal go in that turn, by a drop or
+  a call. Nor would you, if you chose as they do. That a hint gives their choice is only tested.
 - No turn, hint or forecast can hang the game. Nor can one crash it, unless it runs out of stack or
   memory, or a total overflows, which would take more days than anyone could play.
 

@@ -47,6 +47,7 @@ fn draw_gain(burden: Int) -> Int { min(7 * point, burden / 3) }
 
 fn pick(seen: View) -> Move {
   claim result is :draw or (result is :grab(cloud) and seen.sky.has(cloud))
+  claim if result is :grab(cloud) { would_keep(seen, cloud) }
 
   var choice = Move.draw, best_gain = 0
   for cloud in seen.sky {
@@ -54,13 +55,19 @@ fn pick(seen: View) -> Move {
     as_it_is = burdens[seen.hand.size]
     at_best = burdens.min() else panic("a hand isn't empty")
     gain = as_it_is - at_best + if soon_soaks(seen, cloud) == seen.seat { soaking } else { 0 }
-    if gain > max(best_gain, draw_gain(as_it_is)) {
+    if gain > max(best_gain, draw_gain(as_it_is)) and would_keep(seen, cloud) {
       choice = :grab(cloud)
       best_gain = gain
     }
   }
 
   choice
+}
+
+// Taking a cloud only to let it go again wastes the turn, and doesn't even put off its rain.
+fn would_keep(seen: View, cloud: Cloud) -> Bool {
+  next = discard(seen.if_taking(cloud))
+  next != :drop(cloud) and next != :call(cloud)
 }
 
 fn discard(seen: View) -> Move {

@@ -138,6 +138,32 @@ test "the threat of a soaking tips a rival into taking a cloud" {
   expect choose(seen) == :grab(cloud("C12"))
 }
 
+// A giant in the last hour, with two turns to follow, so a 12 that's left aloft will soak them.
+fn late_pick(hand: Str, aloft: Str, seat: Seat) -> Move {
+  choose(View {
+    seat,
+    hand: cards(hand),
+    sky: cards(aloft),
+    phase: :picking,
+    turn: 27,
+    turns_after: 2,
+    caller: none,
+    history: [],
+  })
+}
+
+test "a giant who passes over a cloud still takes the next best" {
+  // Being spared V12's rain looks better than trading V1 for B5, but V12 wouldn't be kept.
+  hand = "B1 B1 B1 B1 C14 C14 C14 C14 V1"
+  seat = each(Seat.all)
+  expect late_pick(hand, "V12", seat) == :draw
+  expect late_pick(hand, each("V12 B5", "B5 V12"), seat) == :grab(cloud("B5"))
+}
+
+test "a giant doesn't take a cloud only to let its equal go" {
+  expect late_pick("B1 B1 B1 B1 C12 C12 C12 C12 C12", "C12", each(Seat.all)) == :draw
+}
+
 test "on its last turn, a rival takes a cloud that clears even a light hand" {
   seen = View {
     seat: :hulda,

@@ -35,6 +35,17 @@ pub fn View.are_calls_open(self) -> Bool {
   @caller is none and day.hour_of(@turn) >= day.first_hour_to_call
 }
 
+// What this giant would see next, if they took this cloud from the sky.
+pub fn View.if_taking(self, cloud: Cloud) -> View {
+  View {
+    ..self,
+    hand: @hand + [cloud],
+    sky: day.without(@sky, cloud),
+    phase: :dropping,
+    history: @history + [:grabbed(@seat, cloud)],
+  }
+}
+
 // The view to judge a call's cloud by. A call leaves each rival one turn, which brings the day's
 // end nearer or, in the last hour, may put it off.
 pub fn View.if_calling(self) -> View { View { ..self, turns_after: 2, caller: @seat } }
