@@ -96,3 +96,42 @@ test "you may take a cloud against advice, and then be told to drop it" with sce
       """)
   })
 }
+
+test "a crowded sky goes on to a second line, under its first cloud" with scenarios {
+  with_tool(() => {
+    printed = transcript(25, "draw, drop A12, draw, drop B9, draw, drop C6, draw, drop A6")
+    expect printed.contains("""
+        Hulda    took and holds S9
+        Sky      C3 (due to soak you)  B9 (due to soak you)  H9 (due to soak you)
+                 C9 (due to soak you)  A13
+        Loose
+      """)
+    expect printed.contains("""
+        Hulda    took and holds S9
+        Sky      B3 (due to soak you)  V5  C6 (due to soak you)  A9 (due to soak you)
+                 B12 (due to soak you)  H12 (due to soak you)  C12 (due to soak you)
+        Loose
+      """)
+  })
+}
+
+test "a cloud that would end in column 81 goes on the next line, with its warning" with scenarios {
+  with_tool(() => {
+    expect transcript(67, "draw, drop M12, take S12, drop M7").contains("""
+      Hour 3 of 10
+        Sky      C6 (due to soak you)  B9 (due to soak you)  M10
+                 V12 (due to soak you)
+        Bank
+      """)
+  })
+}
+
+test "a Sky row of exactly 80 columns stays whole" with scenarios {
+  with_tool(() => {
+    expect transcript(355, "draw, drop F10, take A12, drop H3").contains("""
+      Hour 3 of 10
+        Sky      H6 (due to soak you)  C6 (due to soak you)  M9 (due to soak you)  F13
+        Bank
+      """)
+  })
+}
