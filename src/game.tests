@@ -82,3 +82,26 @@ test "when you follow the hints, nobody lets go the cloud that they've just take
     }
   }
 }
+
+test "no line of a game is wider than 80 columns, however you play" (seed: u64) {
+  var game = Game.new(seed, 3), rng = random.new(seed), printed = game.opening()
+  while not game.is_over {
+    // Many of these are refused. Few of them take a cloud, so the sky gets crowded.
+    seen = view.of(game.today)
+    one = rng.choice(seen.hand + seen.sky) else panic("a hand isn't empty")
+    lines: List<Text> = [
+      "draw",
+      "{one}",
+      "take {one}",
+      "drop {one}",
+      "call {one}",
+      "hint",
+      "help",
+      "rules",
+      "puff",
+    ]
+    printed.append(game.respond(lines[rng.below(lines.size)]))
+  }
+
+  for line in printed.join("\n").lines() { expect line.size <= 80 and not line.ends_with(" ") }
+}

@@ -18,6 +18,32 @@ test "before a pick, the table shows the sky and the best arrangement" {
     """
 }
 
+// No cloud stays up for more than 13 turns, so no sky has more than 13.
+test "any sky is shown in order, each cloud once, on lines as full as fit" (aloft: [Cloud; 13]) {
+  today = staged(nearly, scattered, scattered, draws: "S9")
+  seen = View { ..view.of(today), sky: copy aloft[..each(1..=13)] }
+
+  // Early in a day, every third height is due to burst over you.
+  var wanted = List<Text>()
+  for height in 1..=14 {
+    for one in seen.sky.filter(one => one.height == height) {
+      wanted.push(if height % 3 == 0 { "{one} (due to soak you)" } else { "{one}" })
+    }
+  }
+
+  // The sky comes after the hour, and before the hand's three rows and the question.
+  table = table_for(seen)
+  var listed = List<Text>()
+  for at, line in table[2..table.size - 4] {
+    expect line.size <= 80
+    expect line.starts_with(if at == 0 { "  Sky      " } else { " ".repeat(11) })
+    for cell in line[11..].split_text("  ") { listed.push(cell) }
+    if wanted.get(listed.size) is some(next) { expect "{line}  {next}".size > 80 }
+  }
+
+  expect listed == wanted
+}
+
 test "it shows what a rival took from the sky" {
   var today = staged(nearly, scattered, scattered, draws: "S2")
   pass(edit today)
