@@ -30,6 +30,8 @@ SPEC.md is a short brief, so these were decided here. The owner may want them ot
    and still holds. The forecast then shows every hand.
 9. No rival, and no player who follows the hints, takes a cloud from the sky and lets it go in the
    same turn, by a drop or a call. Two clouds of equal kind and height count as the same cloud.
+10. No line that a game prints is wider than 80 columns, and the Sky row shows every drifting cloud
+    once.
 
 ## Other rules that a player would notice
 The game's `rules` command gives the deck and the scoring. Besides those:
@@ -48,6 +50,8 @@ The game's `rules` command gives the deck and the scoring. Besides those:
 - The lead passes from you to Grom to Hulda, a day at a time, and an hour begins with the leader.
 - A rival that calls leaves as little loose weight as it can. Between equal ways to do that, it
   weighs feeding you against being soaked, as it does for any drop.
+- The Sky row goes by height, with two spaces between clouds. Each line holds as many as fit, and a
+  further line starts under the first cloud. A cloud is never parted from its "(due to soak you)".
 - Giants who tie for the least gloom share the win.
 - A seed and a day's number fix that day's deal, however earlier days were played.
 - Commands ignore case, an empty line is `look`, and the end of the input is `quit`. Nothing is saved.

@@ -81,6 +81,10 @@ These hold for every deal and every way to play.
 - The game's replies to you, hints included, are made from your view, the day's number and the
   totals alone. Only a forecast shows more, and only of a day that's over.
 
+**The screen**
+- No line of the Sky row is wider than 80 columns, and breaking it into lines loses, repeats and
+  reorders nothing.
+
 ### Where the proofs stop
 - They're about the lines that the game returns, and not about their wording, or `main`, which reads
   and prints them.
@@ -89,6 +93,8 @@ These hold for every deal and every way to play.
 
 ## What's only tested
 - Reading commands and options, and the wording of all that's printed.
+- That the Sky row lists every drifting cloud once, on lines as full as fit, and that a game's other
+  lines fit 80 columns too.
 - What the table foretells: what each drop or call leaves, how its cloud will reach each rival, whom
   it will soak, when it's your last turn and when you could call. Those are compared with what the
   day then does.

@@ -7,6 +7,9 @@ import ./sets { Arrangement }
 import ./tracking
 import ./view { View }
 
+// The width of an ordinary terminal. All that's printed is ASCII, so a byte takes one column.
+const columns = 80
+
 // The name as it stands in the middle of a sentence.
 pub fn name(seat: Seat) -> Str {
   if seat is :you { "you" } else { seat.title }
@@ -71,12 +74,39 @@ pub fn layout(hand: [Cloud], arrangement: Arrangement) -> List<Text> {
   lines
 }
 
-fn sky_row(seen: View) -> Text {
+// Puts as many whole cells on each line as fit, with two spaces between them.
+fn wrap(cells: [Text], width: Int) -> List<Text> {
+  // No cell is lost, repeated or moved.
+  claim result.join("  ") == cells.join("  ")
+  claim if every cell in cells { cell.size <= width } {
+    every line in result { line.size <= width }
+  }
+
+  var lines = List<Text>()
+  for at, cell in cells {
+    invariant lines.join("  ") == cells[..at].join("  ") and (lines.size == 0) == (at == 0)
+
+    if edit lines.last() is some(line) and line.size + 2 + cell.size <= width {
+      line.add("  {cell}")
+    } else {
+      lines.push(cell)
+    }
+  }
+
+  lines
+}
+
+fn sky_rows(seen: View) -> List<Text> {
+  claim every line in result { line.size <= 80 }
+
+  if seen.sky.is_empty() { return [row("Sky", "clear")] }
   drifting = seen.sky.sorted_by(cloud => cloud.height).map(cloud => {
     if seen.rain_target(cloud) == seen.seat { "{cloud} (due to soak you)" } else { "{cloud}" }
   })
 
-  row("Sky", if drifting.is_empty() { "clear" } else { drifting.join("  ") })
+  prove every cell in drifting { cell.size <= 21 }
+  lines = wrap(drifting, columns - row("Sky", "").size)
+  List.filled_by(lines.size, at => row(if at == 0 { "Sky" } else { "" }, lines[at]))
 }
 
 // The player is reminded of what the rivals remember of each other.
@@ -130,7 +160,7 @@ pub fn table_for(seen: View) -> List<Text> {
   hand = layout(seen.hand, sets.arrange(seen.hand)) + [row("By kind", by_kind(seen.hand))]
   if seen.phase is :dropping { return hand + move_table(seen) + [question(seen)] }
 
-  ["", heading(seen)] + holding_rows(seen) + [sky_row(seen)] + hand + [question(seen)]
+  ["", heading(seen)] + holding_rows(seen) + sky_rows(seen) + hand + [question(seen)]
 }
 
 pub fn question(seen: View) -> Text {
