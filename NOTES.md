@@ -43,6 +43,8 @@ The game's `rules` command gives the deck and the scoring. Besides those:
 - You may drop the cloud that you've just taken. If you took it against advice, a hint may say to.
 - A rival or a hint passes over a cloud that it wouldn't keep. It chooses among the others in the
   sky, and draws if none is worth taking.
+- On a last turn, a rival or a hint judges a cloud in the sky by the loose weight that it would
+  leave now, since nothing more can be collected.
 - Fronts don't wrap round from 14 to 1.
 - A right call is -5 gloom, and a wrong one +10. It's wrong only if a rival ends with strictly less
   loose weight. Rain doesn't count toward that.

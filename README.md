@@ -102,5 +102,5 @@ These hold for every deal and every way to play.
 - That a seed repeats its deals however you play, and that each day is added to the totals once.
   That the shuffle is even rests on Stet's library.
 
-The best arrangement is also compared with trying every way, and whole days with a plain account of
-each card.
+The best arrangement is also compared with trying every way, whole days with a plain account of each
+card, and the cloud that's taken on a last turn with the loose weight that each would leave.

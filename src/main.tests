@@ -135,3 +135,20 @@ test "a Sky row of exactly 80 columns stays whole" with scenarios {
       """)
   })
 }
+
+test "on your last turn, a hint takes the cloud that leaves the least now" with scenarios {
+  with_tool(() => {
+    typed = "draw, drop A8, draw, drop C8, draw, drop B10, draw, drop S12, hint"
+    expect transcript(167, typed).contains("""
+      Hour 5: your last turn
+        Grom     took and holds A9 C9
+        Hulda    took and holds B12
+        Sky      M4  V5  H14
+        Bank     C4 C5 C10 C11
+        Loose    S1 A2 S3 A6 B12  (weight 24)
+        By kind  A2 A6 | B12 | C4 C5 C10 C11 | S1 S3
+      Draw, or take a cloud from the sky?
+      The wind whispers: take M4
+      """)
+  })
+}

@@ -179,6 +179,50 @@ test "on its last turn, a rival takes a cloud that clears even a light hand" {
   expect choose(seen) == :grab(cloud("C7"))
 }
 
+test "on a last turn, any giant takes M4 to cut their loose weight from 24 to 6" {
+  expect late_pick("C4 C5 C10 C11 S1 A2 S3 A6 B12", "M4 V5 H14", each(Seat.all))
+    == :grab(cloud("M4"))
+}
+
+// How much less loose weight a hand can be left with by taking this cloud, by the rules of scoring.
+fn weight_saved(hand: [Cloud], taken: Cloud) -> Int {
+  held = copy hand + [taken]
+  least = held.map(one => sets.unmatched_weight(day.without(held, one))).min()
+  sets.unmatched_weight(hand) - (least else panic("a hand isn't empty"))
+}
+
+test "on a last turn, a giant judges each cloud by the loose weight that it would leave now" (
+  hand: [Cloud; 9],
+  aloft: [Cloud; 3],
+  seat: Seat,
+) {
+  // The two turns after a call, and the three of the last hour.
+  (turn, turns_after) = each((10, 1), (11, 0), (27, 2), (28, 1), (29, 0))
+  seen = View {
+    seat,
+    hand: copy hand[..],
+    sky: copy aloft[..],
+    phase: :picking,
+    turn,
+    turns_after,
+    caller: if turn < 27 { seats.after(seat, turns_after + 1) } else { none },
+    history: [],
+  }
+
+  // A cloud has to save more than 7, or more than a third of the loose weight, to beat a draw.
+  var best = Move.draw, most_saved = min(7, sets.unmatched_weight(hand) / 3)
+  for one in aloft {
+    is_due_to_soak = one.height == 12 and turns_after == 2
+    saved = weight_saved(hand, one) + if is_due_to_soak { 2 } else { 0 }
+    if saved > most_saved and would_keep(seen, one) {
+      best = :grab(one)
+      most_saved = saved
+    }
+  }
+
+  expect choose(seen) == best
+}
+
 test "every move that a rival chooses is allowed" (seed: u64, first: Seat) {
   var rng = random.new(seed), pouch = clouds.full_pouch()
   rng.shuffle(edit pouch)
