@@ -184,11 +184,10 @@ test "on a last turn, any giant takes M4 to cut their loose weight from 24 to 6"
     == :grab(cloud("M4"))
 }
 
-// How much less loose weight a hand can be left with by taking this cloud, by the rules of scoring.
-fn weight_saved(hand: [Cloud], taken: Cloud) -> Int {
-  held = copy hand + [taken]
-  least = held.map(one => sets.unmatched_weight(day.without(held, one))).min()
-  sets.unmatched_weight(hand) - (least else panic("a hand isn't empty"))
+// The least loose weight that a drop can leave, by the rules of scoring.
+fn least_left(held: [Cloud]) -> Int {
+  left = held.map(one => sets.unmatched_weight(day.without(held, one)))
+  left.min() else panic("a hand isn't empty")
 }
 
 test "on a last turn, a giant judges each cloud by the loose weight that it would leave now" (
@@ -210,10 +209,11 @@ test "on a last turn, a giant judges each cloud by the loose weight that it woul
   }
 
   // A cloud has to save more than 7, or more than a third of the loose weight, to beat a draw.
-  var best = Move.draw, most_saved = min(7, sets.unmatched_weight(hand) / 3)
+  loose = sets.unmatched_weight(hand)
+  var best = Move.draw, most_saved = min(7, loose / 3)
   for one in aloft {
     is_due_to_soak = one.height == 12 and turns_after == 2
-    saved = weight_saved(hand, one) + if is_due_to_soak { 2 } else { 0 }
+    saved = loose - least_left(seen.hand + [one]) + if is_due_to_soak { 2 } else { 0 }
     if saved > most_saved and would_keep(seen, one) {
       best = :grab(one)
       most_saved = saved
@@ -221,6 +221,28 @@ test "on a last turn, a giant judges each cloud by the loose weight that it woul
   }
 
   expect choose(seen) == best
+}
+
+test "on the day's very last turn, a giant drops what leaves the least loose weight" (
+  hand: [Cloud; 10],
+  seat: Seat,
+) {
+  seen = View {
+    seat,
+    hand: copy hand[..],
+    sky: [],
+    phase: :dropping,
+    turn: 11,
+    turns_after: 0,
+    caller: seats.downwind(seat),
+    history: [],
+  }
+
+  :drop(let_go) = choose(seen) else panic("the forecast has been called already")
+  extra = sets.unmatched_weight(day.without(hand, let_go)) - least_left(hand)
+
+  // Only a 14 can still rain, and Grom will pay a point to see that.
+  expect extra == 0 or (extra == 1 and seat is :grom and let_go.height == 14)
 }
 
 test "every move that a rival chooses is allowed" (seed: u64, first: Seat) {
