@@ -1,21 +1,7 @@
 # Notes
 
 ## Open questions about the spec
-SPEC.md is a short brief, so these were decided here. The owner may want them otherwise.
-
-- **What is a front?** The brief asks only for rising height, so a front may mix kinds, and a bank
-  may mix heights. Sets of three then come so easily that a day lasts two rounds, so a set
-  takes four.
-- **What does thickening change?** A cloud's height, which is also its weight. Its kind stays.
-- **Which way do clouds drift?** With the turn, so they always hang over the giant who is to play.
-  With three seats, clouds that drifted the other way could only be taken by whoever dropped them.
-- **Does rain matter?** The brief doesn't say. Here it soaks the giant below, and costs them points.
-- **What closes a day?** A giant calls the forecast, as a rummy player knocks, or else dusk falls.
-- **Who plays?** One person, against two giants that the program plays.
-- **Should the seed be shown before the game is over?** It's printed first, so that a game can be
-  repeated. It fixes every deal, so a player can look ahead by playing it in another window.
-  It could be printed at the end instead, and would then have to be drawn from more than a million,
-  or your first hand would give it away.
+None.
 
 ## Rules that must always hold
 1. A drifting cloud moves one seat and thickens by exactly one step each turn, until it's taken or
@@ -35,6 +21,15 @@ SPEC.md is a short brief, so these were decided here. The owner may want them ot
 
 ## Other rules that a player would notice
 The game's `rules` command gives the deck and the scoring. Besides those:
+- One person plays, against two giants that the program plays.
+- A front may mix kinds, and a bank may mix heights. A set takes four, since sets of three come so
+  easily that a day would last two rounds.
+- Thickening changes a cloud's height, which is also its weight. Its kind stays.
+- Clouds drift with the turn, so they always hang over the giant who is to play.
+- Rain soaks the giant below, and costs them points.
+- A day closes when a giant calls the forecast, as a rummy player knocks, or else when dusk falls.
+- The seed is printed first, so that a game can be repeated. A player can look ahead with it, but
+  it's a game for one, so that cheats nobody else.
 - The pouch has one cloud of each of 8 kinds at each height from 1 to 12, and a hand has 9.
 - A cloud rains on the seat that it drifts to when it would pass 14. A soaking is 2 gloom.
 - The sky also drifts after a day's last turn, so rain can fall then.
