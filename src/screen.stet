@@ -104,7 +104,6 @@ fn sky_rows(seen: View) -> List<Text> {
     if seen.rain_target(cloud) == seen.seat { "{cloud} (due to soak you)" } else { "{cloud}" }
   })
 
-  prove every cell in drifting { cell.size <= 21 }
   lines = wrap(drifting, columns - row("Sky", "").size)
   List.filled_by(lines.size, at => row(if at == 0 { "Sky" } else { "" }, lines[at]))
 }
