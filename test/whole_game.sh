@@ -20,6 +20,10 @@ turns $((100 * 11)) > moves
 test "$(grep -c 'THE FORECAST$' first)" = 100
 tail -n 1 first | grep -q ' wins'
 
+# No line passes 80 columns, and no rival lets go the cloud that it has just taken.
+test "$(grep -c '.\{81\}' first)" = 0
+test "$(grep -c 'takes \(.*\) from the sky and drops \1\.$' first)" = 0
+
 "$PROGRAM" --seed 5 --days 100 < moves > second
 cmp first second
 
