@@ -82,8 +82,8 @@ These hold for every deal and every way to play.
   totals alone. Only a forecast shows more, and only of a day that's over.
 
 **The screen**
-- No line of the Sky row is wider than 80 columns, and breaking it into lines loses, repeats and
-  reorders nothing.
+- No line of the Sky row is wider than 80 columns. Choosing where its lines break loses, repeats and
+  reorders no cloud. Listing the clouds, and setting out those lines, are only tested.
 
 ### Where the proofs stop
 - They're about the lines that the game returns, and not about their wording, or `main`, which reads
