@@ -4,10 +4,10 @@
 None.
 
 ## Rules that must always hold
-1. A drifting cloud moves one seat and thickens by exactly one step each turn, until it's taken or
-   it rains.
-2. No card counts in two sets, and every set is a real front or bank.
-3. My hand is scored by the arrangement that leaves the least unmatched weight.
+1. In every weather, a drifting cloud moves one seat and thickens by exactly one step each turn,
+   until it's taken or it rains.
+2. No card counts in two sets, and every set is a front or bank that the day's weather allows.
+3. In every weather, a hand is scored by the least loose weight that its sets allow.
 4. No cloud is lost or made up: each one is in the pouch, in a hand or in the sky, or has rained.
 5. My rivals play by my rules, and never see my hand or the pouch.
 6. A line that the game refuses costs me nothing.
@@ -18,12 +18,16 @@ None.
    same turn, by a drop or a call. Two clouds of equal kind and height count as the same cloud.
 10. No line that a game prints is wider than 80 columns, and the Sky row shows every drifting cloud
     once.
+11. A day is played and scored, for all three giants alike, under the one weather that was announced
+    for it.
+12. Weather never changes the deal: a seed and a day's number give the same hands and pouch in all
+    four.
 
 ## Other rules that a player would notice
 The game's `rules` command gives the deck and the scoring. Besides those:
 - One person plays, against two giants that the program plays.
 - A front may mix kinds, and a bank may mix heights. A set takes four, since sets of three come so
-  easily that a day would last two rounds.
+  easily that a day would last two rounds. In a gale it takes five, and in fog there are no fronts.
 - Thickening changes a cloud's height, which is also its weight. Its kind stays.
 - Clouds drift with the turn, so they always hang over the giant who is to play.
 - Rain soaks the giant below, and costs them points.
@@ -31,7 +35,8 @@ The game's `rules` command gives the deck and the scoring. Besides those:
 - The seed is printed first, so that a game can be repeated. A player can look ahead with it, but
   it's a game for one, so that cheats nobody else.
 - The pouch has one cloud of each of 8 kinds at each height from 1 to 12, and a hand has 9.
-- A cloud rains on the seat that it drifts to when it would pass 14. A soaking is 2 gloom.
+- A cloud rains on the seat that it drifts to when it would pass 14. A soaking is 2 gloom. In a
+  downpour it's 12 and 4 gloom, so a 12 that you drop soaks Grom at once.
 - The sky also drifts after a day's last turn, so rain can fall then.
 - A cloud that's taken stops thickening, and keeps its height. So a hand may hold two equal clouds,
   which are separate cards.
@@ -51,4 +56,19 @@ The game's `rules` command gives the deck and the scoring. Besides those:
   further line starts under the first cloud. A cloud is never parted from its "(due to soak you)".
 - Giants who tie for the least gloom share the win.
 - A seed and a day's number fix that day's deal, however earlier days were played.
-- Commands ignore case, an empty line is `look`, and the end of the input is `quit`. Nothing is saved.
+- Commands ignore case, and the end of the input is `quit`. Nothing is saved.
+- During a day, an empty line is `look`, and `next` is a word that the giants don't follow.
+- Whatever depends on sets or rain follows the day's weather: how hands are arranged, who may call,
+  whether a call was right, the table of drops, "(due to soak you)" and the forecast.
+- The rivals and the hints neither collect nor defend against sets that the weather rules out, and
+  they reckon with its rain.
+- Day 1 is calm. For a later day, add the seed and the day's number, and divide by 3. A remainder of
+  0 is gale, 1 is fog, and 2 is downpour.
+- `--weather` chooses instead, by names in any case with commas between. Day 1 gets the first, and
+  the list starts again when it runs out. Names may repeat, and spare ones go unused. An empty or
+  unknown name, even a spare one, is refused with exit code 2 and a message that lists the four.
+- Unless the day is calm, the row straight under each "Hour" heading gives the weather and its note.
+- The game waits after every forecast but the last, with two lines that give tomorrow's weather, even
+  a calm one, and ask for `next`. An empty line begins the day too, and `quit` leaves. `rules` and
+  `help` print their text and the two lines. Any other line prints just those, and changes nothing.
+- `rules` fits a screen of 24 lines with its prompt, and `--help` fits 80 columns.
