@@ -29,7 +29,7 @@ pub fn forecast_for(today: Day, scores: [Score; 3]) -> List<Text> {
   for seat in Seat.all {
     score = scores[Int(seat)]
     lines.push("Over {screen.name(seat)}: {outlook(score.unmatched)}.")
-    lines.append(screen.layout(today.hand(seat), score.arrangement))
+    lines.append(screen.layout(today.hand(seat), score.arrangement, today.weather))
     lines.push(screen.row("Gloom", reckoning(score)))
   }
 

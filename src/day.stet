@@ -3,6 +3,7 @@ import ./clouds { Cloud, Kind }
 import ./seats { Seat }
 import ./sets
 import ./sky { Sky, has_drifted }
+import ./weathers { Weather }
 
 pub const hand_size = 9
 pub const hours = 10  // Each giant has one turn an hour.
@@ -35,6 +36,7 @@ pub type Refusal =
   | too_heavy(Int)
 
 pub type Day {
+  pub readonly weather: Weather,
   pub readonly hands: [List<Cloud>; 3],
   pub readonly pouch: List<Cloud>,
   pub readonly sky: Sky,  // It hangs over the giant whose turn it is.
@@ -70,16 +72,17 @@ pub type Day {
   }
 
 // Deals from the front of the pouch. Draws come from its back.
-pub fn Day.deal(pouch: [Cloud], first: Seat) -> Day {
+pub fn Day.deal(pouch: [Cloud], first: Seat, weather: Weather) -> Day {
   require pouch.size >= 3 * hand_size + dusk + 2
 
   claim result.hands[0] + result.hands[1] + result.hands[2] + result.pouch == pouch
   claim result.sky.over == first and result.sky.drifting.size == 0
   claim every puddle in result.puddles { puddle.size == 0 }
   claim result.turn == 0 and not result.has_picked and result.caller is none
-  claim result.history.size == 0
+  claim result.history.size == 0 and result.weather == weather
 
   Day {
+    weather,
     hands: [
       copy pouch[..hand_size],
       copy pouch[hand_size..2 * hand_size],
@@ -125,7 +128,7 @@ fn Day.refusal(self, move: Move) -> Refusal? {
     (:dropping, :call(cloud)) => {
       if hour_of(@turn) < first_hour_to_call { return :too_early }
       if @caller is not none { return :already_called }
-      weight = sets.unmatched_weight(without(hand, cloud))
+      weight = sets.unmatched_weight(without(hand, cloud), @weather)
       if weight <= most_to_call { none } else { :too_heavy(weight) }
     }
   }
@@ -144,7 +147,7 @@ pub spec fn Day.allows(self, move: Move) -> Bool {
       and held.has(cloud)
       and @turn >= 9
       and @caller is none
-      and sets.unmatched_weight(without(held, cloud)) <= 3
+      and sets.unmatched_weight(without(held, cloud), @weather) <= 3
   }
 }
 
@@ -153,6 +156,9 @@ pub fn Day.play(edit self, move: Move) {
   claim if fails { identical(self, old self) }
 
   claim succeeds == (old self).allows(move)
+
+  // A day has one weather from start to end.
+  claim @weather == old @weather
 
   // A giant is never stuck.
   claim if (old self).phase() is :picking and move is :draw { succeeds }

@@ -58,6 +58,19 @@ test "4 is too heavy to call" {
   expect today.play(:call(cloud("V14"))) fails :too_heavy(4)
 }
 
+test "a call goes by the sets that the weather allows" {
+  // Without V11, that's a front of four, a bank of four and A1.
+  (weather, left) = each((Weather.gale, 53), (:fog, 27))
+  var today = at_hour_four(nearly, scattered, scattered, draws: "F1", weather: weather)
+  today.play(:draw)
+  expect today.play(:call(cloud("V11"))) fails Refusal.too_heavy(left)
+
+  one_bank = "F2 F4 F6 F8 F10 F12 F12 A3 V11"
+  today = at_hour_four(one_bank, scattered, scattered, draws: "F1", weather: weather)
+  today.play(:draw)
+  expect today.play(:call(cloud("V11"))) succeeds
+}
+
 test "the day ends at dusk, unless its last turn is a call" {
   var today = staged(scattered, scattered, nearly, draws: "F14")
   for _ in 0..29 { pass(edit today) }
@@ -77,7 +90,7 @@ test "the day ends at dusk, unless its last turn is a call" {
 test "each cloud is where a plain account says it is" (seed: u64) {
   var rng = random.new(seed), pouch = clouds.full_pouch()
   rng.shuffle(edit pouch)
-  var today = Day.deal(pouch, :you), hands = copy today.hands, aloft = List<(Kind, Int)>()
+  var today = Day.deal(pouch, :you, :calm), hands = copy today.hands, aloft = List<(Kind, Int)>()
   var soakings = [0, 0, 0]
   pouch.remove_range(0, 27)
   for turn in 0..30 {

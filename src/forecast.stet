@@ -16,30 +16,31 @@ pub fn score(today: Day, seat: Seat) -> Score {
   spec all_cards = sets.whole(held)
 
   // The weight that's charged is what the sets that are shown leave, and no sets leave less.
-  claim can_lay(held, all_cards, result.arrangement.sets)
+  claim can_lay(held, all_cards, result.arrangement.sets, today.weather)
   claim result.arrangement.loose == left_over(all_cards, result.arrangement.sets)
   claim result.unmatched == sets.weight(held, result.arrangement.loose)
   claim every other: List<Picks> {
-    if can_lay(held, all_cards, other) {
+    if can_lay(held, all_cards, other, today.weather) {
       result.unmatched <= sets.weight(held, left_over(all_cards, other))
     }
   }
 
   // It's the same weight that calls go by.
-  claim result.unmatched == sets.unmatched_weight(held)
+  claim result.unmatched == sets.unmatched_weight(held, today.weather)
 
   claim result.rain == 2 * today.puddles[Int(seat)].size
 
   // Nobody pays for another giant's call.
   claim (result.call != 0) == (today.caller == seat)
   claim if today.caller == seat {
-    is_beaten = sets.unmatched_weight(today.hand(seats.after(seat, 1))) < result.unmatched
-      or sets.unmatched_weight(today.hand(seats.after(seat, 2))) < result.unmatched
+    is_beaten = sets.unmatched_weight(today.hand(seats.after(seat, 1)), today.weather)
+        < result.unmatched
+      or sets.unmatched_weight(today.hand(seats.after(seat, 2)), today.weather) < result.unmatched
     result.call == if is_beaten { 10 } else { -5 }
   }
 
   hand = today.hand(seat)
-  arrangement = sets.arrange(hand)
+  arrangement = sets.arrange(hand, today.weather)
   unmatched = sets.weight(hand, arrangement.loose)
   Score {
     arrangement,
@@ -58,7 +59,8 @@ pub fn scores(today: Day) -> [Score; 3] {
 
 // A call says that no hand will be lighter, so a tie bears it out. Rain doesn't count here.
 fn call_score(today: Day, callers_weight: Int) -> Int {
-  is_beaten = Seat.all.any(seat => sets.unmatched_weight(today.hand(seat)) < callers_weight)
+  is_beaten =
+    Seat.all.any(seat => sets.unmatched_weight(today.hand(seat), today.weather) < callers_weight)
   if is_beaten { wrong_call } else { right_call }
 }
 
@@ -74,9 +76,10 @@ pub proof fn the_forecast_bears_out_a_call(today: Day, caller: Seat, rival: Seat
   }
 }
 
-// Rain has no say in whether a call was right, and nor has anything else but the hands.
+// Rain has no say in whether a call was right, and nor has anything else but the hands and the
+// sets that the weather allows.
 pub proof fn only_hands_settle_a_call(a: Day, b: Day, seat: Seat) {
-  require a.hands == b.hands and a.caller == b.caller
+  require a.hands == b.hands and a.caller == b.caller and a.weather == b.weather
 
   claim if score(a, seat) returns one and score(b, seat) returns other { one.call == other.call }
 }

@@ -1,4 +1,5 @@
 import ./helpers { at_hour_four, cloud, nearly, pass, scattered, staged }
+import ./weathers { Weather }
 
 // You call with A1 unmatched, and both rivals then pass.
 fn gloom_after_your_call(groms: Str) -> List<Int> {
@@ -37,6 +38,19 @@ test "either rival can beat a call, but only with a lighter hand, however wet" {
   hands[Int(seats.after(caller, steps))] = "{two_banks} {rivals_stray}"
   expect calls_in_the_rain(caller, hands)
     == Seat.all.map(seat => if seat == caller { expected } else { 0 })
+}
+
+test "the weather decides whether a call was right" {
+  // You have a long bank and A1. Grom has nothing loose, so long as both of his sets count.
+  (weather, groms_loose, call) = each((Weather.calm, 0, 10), (:gale, 10, -5), (:fog, 10, -5))
+  yours = "F2 F4 F6 F8 F10 F12 F12 A1 V11"
+  groms = "A1 B2 C3 H4 S6 S8 S10 S12 S12"
+  var today = at_hour_four(yours, groms, scattered, draws: "F1", weather: weather)
+  today.play(:draw)
+  today.play(:call(cloud("V11")))
+  pass(edit today)
+  pass(edit today)
+  expect score(today, :grom).unmatched == groms_loose and score(today, :you).call == call
 }
 
 test "each soaking costs 2, and a day that ends at dusk has no call" {

@@ -44,7 +44,7 @@ fn deal(seed: u64, number: Days) -> Day {
 
   var rng = random.stream(seed, number), pouch = clouds.full_pouch()
   rng.shuffle(edit pouch)
-  Day.deal(pouch, leader(number))
+  Day.deal(pouch, leader(number), :calm)
 }
 
 // The lead passes downwind each day.

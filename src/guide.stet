@@ -2,12 +2,15 @@
 import ./clouds
 import ./day
 import ./forecast
-import ./sets
+import ./weathers { Weather }
+
+// Both texts give the usual rules.
+const calm = Weather.calm
 
 pub fn welcome() -> Text {
   """
     You, Grom and Hulda sit on three hilltops, puffing the day's clouds.
-    F7 is a fleece of height 7, and it weighs 7. Gather {sets.smallest_set} or more clouds into a
+    F7 is a fleece of height 7, and it weighs 7. Gather {calm.smallest_set} or more clouds into a
     front (A5 F6 C7 V8) or a bank (F2 F5 F9 F12). Loose weight is gloom, and the
     least gloom wins. What you drop drifts on to your rivals, a step heavier at
     each seat. Type rules for the rest, or help for the commands.
@@ -19,8 +22,8 @@ pub fn rules() -> Text {
     CLOUDS    The pouch has heights 1 to {clouds.highest_puff} in each of these kinds:
               {clouds.Kind.all.map(kind => kind.name).join(", ")}.
               You hold {day.hand_size}. A cloud weighs as much as it is high.
-    SETS      A front is {sets.smallest_set} or more heights in a row, of any kinds.
-              A bank is {sets.smallest_set} or more of one kind, at any heights.
+    SETS      A front is {calm.smallest_set} or more heights in a row, of any kinds.
+              A bank is {calm.smallest_set} or more of one kind, at any heights.
               No cloud is in two sets. Your hand is always arranged for you, so as
               to leave the least loose weight.
     A TURN    Draw from the pouch or take any cloud in the sky, and then drop one.

@@ -1,6 +1,7 @@
 // A giant's rough guess at how a hand will turn out. It guides play, and is never used for a score.
 import ./clouds { Cloud }
 import ./sets { Picks }
+import ./weathers { Weather }
 
 // Guesses are in tenths of a point of gloom.
 pub const point = 10
@@ -42,7 +43,7 @@ fn groups_in(hand: [Cloud], is_last_turn: Bool) -> List<Group> {
 
   claim never panics
 
-  fewest = if is_last_turn { sets.smallest_set } else { 2 }
+  fewest = if is_last_turn { Weather.calm.smallest_set } else { 2 }
   var groups = List<Group>()
   for picks in 0..=sets.whole(hand) {
     if picks.count_ones() < fewest { continue }
@@ -63,8 +64,8 @@ fn chance_of_a_set(cards: [Cloud]) -> Int {
 
   claim 0 <= result <= 100
 
-  if cards.size >= sets.smallest_set {
-    return if sets.is_bank(cards) or sets.is_front(cards) { 100 } else { 0 }
+  if cards.size >= Weather.calm.smallest_set {
+    return if sets.is_bank(cards, :calm) or sets.is_front(cards, :calm) { 100 } else { 0 }
   }
 
   heights = cards.map(cloud => cloud.height).sorted()
@@ -73,7 +74,7 @@ fn chance_of_a_set(cards: [Cloud]) -> Int {
   is_one_kind = cards.all(cloud => cloud.kind == cards[0].kind)
   if all_differ and span < cards.size {
     if cards.size == 3 { 65 } else { 30 }
-  } else if is_one_kind or (all_differ and span < sets.smallest_set) {
+  } else if is_one_kind or (all_differ and span < Weather.calm.smallest_set) {
     if cards.size == 3 { 50 } else { 20 }
   } else {
     0

@@ -3,7 +3,7 @@ import ./helpers { cards }
 
 test "on a last turn, the burden is the unmatched weight" (hand: [Cloud; 10]) {
   for at, burden in burdens(hand, is_last_turn: true) {
-    expect burden == point * sets.unmatched_weight(day.without(hand, hand[at]))
+    expect burden == point * sets.unmatched_weight(day.without(hand, hand[at]), :calm)
   }
 }
 

@@ -29,6 +29,7 @@ test "a rival leaves a useless cloud, and drops its heaviest stray" {
 // Both sets are made, and one of the two strays has to go.
 fn choice_between(strays: Str, seat: Seat, history: [Event]) -> Move {
   choose(View {
+    weather: :calm,
     seat,
     hand: cards("B1 B1 B1 B1 C14 C14 C14 C14 {strays}"),
     sky: [],
@@ -108,6 +109,7 @@ test "a rival with a cloud to spare in each set never has its call rain on it" (
   hand.insert(twelve_at % 10, cloud("C12"))
   turn = each(10, 28, 29)
   seen = View {
+    weather: :calm,
     seat: each(Seat.grom, :hulda),
     hand,
     sky: [],
@@ -125,6 +127,7 @@ test "a rival with a cloud to spare in each set never has its call rain on it" (
 test "the threat of a soaking tips a rival into taking a cloud" {
   // Either cloud would complete a bank, and save as much as the other. Only the 12 is due on Grom.
   seen = View {
+    weather: :calm,
     seat: :grom,
     hand: cards("B1 B1 B1 B1 B1 C2 C5 C8 V8"),
     sky: cards("C11 C12"),
@@ -141,6 +144,7 @@ test "the threat of a soaking tips a rival into taking a cloud" {
 // A giant in the last hour, with two turns to follow, so a 12 that's left aloft will soak them.
 fn late_pick(hand: Str, aloft: Str, seat: Seat) -> Move {
   choose(View {
+    weather: :calm,
     seat,
     hand: cards(hand),
     sky: cards(aloft),
@@ -166,6 +170,7 @@ test "a giant doesn't take a cloud only to let its equal go" {
 
 test "on its last turn, a rival takes a cloud that clears even a light hand" {
   seen = View {
+    weather: :calm,
     seat: :hulda,
     hand: cards("B1 B1 B1 B1 C8 C11 C13 C14 V4"),
     sky: cards("C7"),
@@ -186,7 +191,7 @@ test "on a last turn, any giant takes M4 to cut their loose weight from 24 to 6"
 
 // The least loose weight that a drop can leave, by the rules of scoring.
 fn least_left(held: [Cloud]) -> Int {
-  left = held.map(one => sets.unmatched_weight(day.without(held, one)))
+  left = held.map(one => sets.unmatched_weight(day.without(held, one), :calm))
   left.min() else panic("a hand isn't empty")
 }
 
@@ -198,6 +203,7 @@ test "on a last turn, a giant judges each cloud by the loose weight that it woul
   // The two turns after a call, and the three of the last hour.
   (turn, turns_after) = each((10, 1), (11, 0), (27, 2), (28, 1), (29, 0))
   seen = View {
+    weather: :calm,
     seat,
     hand: copy hand[..],
     sky: copy aloft[..],
@@ -209,7 +215,7 @@ test "on a last turn, a giant judges each cloud by the loose weight that it woul
   }
 
   // A cloud has to save more than 7, or more than a third of the loose weight, to beat a draw.
-  loose = sets.unmatched_weight(hand)
+  loose = sets.unmatched_weight(hand, :calm)
   var best = Move.draw, most_saved = min(7, loose / 3)
   for one in aloft {
     is_due_to_soak = one.height == 12 and turns_after == 2
@@ -228,6 +234,7 @@ test "on the day's very last turn, a giant drops what leaves the least loose wei
   seat: Seat,
 ) {
   seen = View {
+    weather: :calm,
     seat,
     hand: copy hand[..],
     sky: [],
@@ -239,7 +246,7 @@ test "on the day's very last turn, a giant drops what leaves the least loose wei
   }
 
   :drop(let_go) = choose(seen) else panic("the forecast has been called already")
-  extra = sets.unmatched_weight(day.without(hand, let_go)) - least_left(hand)
+  extra = sets.unmatched_weight(day.without(hand, let_go), :calm) - least_left(hand)
 
   // Only a 14 can still rain, and Grom will pay a point to see that.
   expect extra == 0 or (extra == 1 and seat is :grom and let_go.height == 14)
@@ -248,6 +255,6 @@ test "on the day's very last turn, a giant drops what leaves the least loose wei
 test "every move that a rival chooses is allowed" (seed: u64, first: Seat) {
   var rng = random.new(seed), pouch = clouds.full_pouch()
   rng.shuffle(edit pouch)
-  var today = Day.deal(pouch, first)
+  var today = Day.deal(pouch, first, :calm)
   while today.phase() is not :over { expect today.play(next_move(today)) succeeds }
 }

@@ -6,6 +6,7 @@ import ./seats { Seat }
 import ./sets { Arrangement }
 import ./tracking
 import ./view { View }
+import ./weathers { Weather }
 
 // The width of an ordinary terminal. All that's printed is ASCII, so a byte takes one column.
 const columns = 80
@@ -60,10 +61,10 @@ fn by_kind(cards: [Cloud]) -> Text {
 pub fn row(label: Str, text: Str) -> Text { "  {label.pad_end(9)}{text}" }
 
 // A row for each set, and one for the loose cards.
-pub fn layout(hand: [Cloud], arrangement: Arrangement) -> List<Text> {
+pub fn layout(hand: [Cloud], arrangement: Arrangement, weather: Weather) -> List<Text> {
   var lines = arrangement.sets.map(set => {
     cards = sets.picked(hand, set)
-    row(if sets.is_bank(cards) { "Bank" } else { "Front" }, by_height(cards))
+    row(if sets.is_bank(cards, weather) { "Bank" } else { "Front" }, by_height(cards))
   })
 
   loose = sets.picked(hand, arrangement.loose)
@@ -108,6 +109,10 @@ fn sky_rows(seen: View) -> List<Text> {
   List.filled_by(lines.size, at => row(if at == 0 { "Sky" } else { "" }, lines[at]))
 }
 
+fn weather_rows(seen: View) -> List<Text> {
+  if seen.weather is :calm { [] } else { [row("Weather", seen.weather.with_note())] }
+}
+
 // The player is reminded of what the rivals remember of each other.
 fn holding_rows(seen: View) -> List<Text> {
   [Seat.grom, :hulda].filter_map(seat => {
@@ -136,7 +141,7 @@ fn move_row(seen: View, move: Move, cloud: Cloud, left: Int) -> Text {
 fn move_table(seen: View) -> List<Text> {
   var drops = List<Text>(), calls = List<Text>()
   for cloud in Set.of(seen.hand.sorted_by(cloud => (cloud.height, Int(cloud.kind)))) {
-    left = sets.unmatched_weight(day.without(seen.hand, cloud))
+    left = sets.unmatched_weight(day.without(seen.hand, cloud), seen.weather)
     drops.push(move_row(seen, :drop(cloud), cloud, left))
     if seen.are_calls_open() and left <= day.most_to_call {
       calls.push(move_row(seen.if_calling(), :call(cloud), cloud, left))
@@ -156,10 +161,16 @@ fn heading(seen: View) -> Text {
 
 // All that the player needs for their next move, and then the question.
 pub fn table_for(seen: View) -> List<Text> {
-  hand = layout(seen.hand, sets.arrange(seen.hand)) + [row("By kind", by_kind(seen.hand))]
+  arrangement = sets.arrange(seen.hand, seen.weather)
+  hand = layout(seen.hand, arrangement, seen.weather) + [row("By kind", by_kind(seen.hand))]
   if seen.phase is :dropping { return hand + move_table(seen) + [question(seen)] }
 
-  ["", heading(seen)] + holding_rows(seen) + sky_rows(seen) + hand + [question(seen)]
+  ["", heading(seen)]
+    + weather_rows(seen)
+    + holding_rows(seen)
+    + sky_rows(seen)
+    + hand
+    + [question(seen)]
 }
 
 pub fn question(seen: View) -> Text {

@@ -53,6 +53,24 @@ test "it shows what a rival took from the sky" {
   expect shown(today).starts_with("\nHour 2 of 10\n  Grom     took and holds S3\n  Sky ")
 }
 
+test "the weather comes straight under the hour, and the hand is arranged for it" {
+  var today = staged(nearly, scattered, scattered, draws: "S2", weather: :fog)
+  pass(edit today)
+  today.play(:grab(cloud("S3")))
+  today.play(:drop(cloud("A1")))
+  pass(edit today)
+  expect shown(today) == """
+
+    Hour 2 of 10
+      Weather  fog (no fronts, only banks)
+      Grom     took and holds S3
+      Sky      A3 (due to soak you)  S3 (due to soak you)
+      Loose    A1 F3 B5 C6 H7 M8 F10 V11 F12  (weight 63)
+      By kind  A1 | B5 | C6 | F3 F10 F12 | H7 | M8 | V11
+    Draw, or take a cloud from the sky?
+    """
+}
+
 test "it shows what both rivals hold, and asks about a sky of one cloud" {
   var today = staged(nearly, scattered, scattered, draws: "S2")
   pass(edit today)
@@ -100,8 +118,10 @@ test "it offers a call just where the rules allow one" {
     "B6 C7 H8 M9 F1 F11 F12 A4 V14",
     "B5 C6 H7 M8 S9 F10 F11 F12 A2",
     "B5 C6 H7 M8 S9 F1 F11 F12 F13",
+    "B5 C6 H7 M8 S9 F10 V11 A12 A2",
+    "B1 B3 B5 B7 F2 F4 F6 A3 V4",
   )
-  var today = staged(hand, scattered, scattered, draws: "F14")
+  var today = staged(hand, scattered, scattered, draws: "F14", weather: each(Weather.all))
   for _ in 0..each(6, 9) { pass(edit today) }
   today.play(:draw)
   table = shown(today)
@@ -120,7 +140,8 @@ fn cells_for(table: [Text], move: Move) -> List<Text> {
 }
 
 test "each cloud that you hold has a row, with the weight that it leaves" (hand: [Cloud; 10]) {
-  var today = staged(names_of(hand[..9]), scattered, scattered, draws: "{hand[9]}")
+  weather = each(Weather.all)
+  var today = staged(names_of(hand[..9]), scattered, scattered, "{hand[9]}", weather: weather)
   today.play(:draw)
   table = table_for(view.of(today))
   for held in hand {

@@ -6,10 +6,12 @@ import ./clouds { Cloud }
 import ./day { Day, Move, Refusal }
 import ./seats { Seat }
 import ./view
+import ./weathers { Weather }
 
 // The days agree on all that lies open on the table, and on the watcher's own hand.
 pub spec fn look_alike(a: Day, b: Day, watcher: Seat) -> Bool {
   a.hands[Int(watcher)] == b.hands[Int(watcher)]
+    and a.weather == b.weather
     and a.sky == b.sky
     and a.history == b.history
     and a.turn == b.turn
@@ -18,12 +20,18 @@ pub spec fn look_alike(a: Day, b: Day, watcher: Seat) -> Bool {
     and a.caller == b.caller
 }
 
-pub proof fn a_deal_shows_only_your_own_hand(a: [Cloud], b: [Cloud], first: Seat, watcher: Seat) {
+pub proof fn a_deal_shows_only_your_own_hand(
+  a: [Cloud],
+  b: [Cloud],
+  first: Seat,
+  weather: Weather,
+  watcher: Seat,
+) {
   require a.size >= 59 and b.size >= 59
 
   spec from = 9 * Int(watcher)
   claim if a[from..from + 9] == b[from..from + 9] {
-    look_alike(Day.deal(a, first), Day.deal(b, first), watcher)
+    look_alike(Day.deal(a, first, weather), Day.deal(b, first, weather), watcher)
   }
 }
 

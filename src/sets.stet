@@ -1,7 +1,6 @@
 // Fronts and banks, and the arrangement of a hand that leaves the least unmatched weight.
 import ./clouds { Cloud }
-
-pub const smallest_set = 4
+import ./weathers { Weather }
 
 // A hand is at its largest between picking a cloud up and dropping one.
 pub const largest_hand = 10
@@ -12,16 +11,24 @@ pub type Picks = u16
 
 pub data Arrangement { sets: List<Picks>, loose: Picks }
 
-// Four or more of one kind.
-spec fn makes_a_bank(cards: [Cloud]) -> Bool {
-  cards.size >= 4 and every a in cards {
+spec fn are_enough(cards: [Cloud], weather: Weather) -> Bool {
+  cards.size >= if weather is :gale { 5 } else { 4 }
+}
+
+// Enough clouds of one kind.
+spec fn makes_a_bank(cards: [Cloud], weather: Weather) -> Bool {
+  are_enough(cards, weather) and every a in cards {
     every b in cards { a.kind == b.kind }
   }
 }
 
-// Four or more heights in a row.
-spec fn makes_a_front(cards: [Cloud]) -> Bool {
-  cards.size >= 4 and any lowest in cards { rises_from(cards, lowest.height) }
+// Enough heights in a row, which count for nothing in fog.
+spec fn makes_a_front(cards: [Cloud], weather: Weather) -> Bool {
+  weather is not :fog and are_enough(cards, weather) and are_in_a_row(cards)
+}
+
+spec fn are_in_a_row(cards: [Cloud]) -> Bool {
+  any lowest in cards { rises_from(cards, lowest.height) }
 }
 
 // There's a card at each height from this one up, for as many heights as there are cards.
@@ -29,17 +36,17 @@ spec fn rises_from(cards: [Cloud], low: Int) -> Bool {
   every height in low..low + cards.size { cards.any(cloud => cloud.height == height) }
 }
 
-pub fn is_bank(cards: [Cloud]) -> Bool {
-  claim result == makes_a_bank(cards)
+pub fn is_bank(cards: [Cloud], weather: Weather) -> Bool {
+  claim result == makes_a_bank(cards, weather)
 
-  cards.size >= smallest_set and cards.all(cloud => cloud.kind == cards[0].kind)
+  cards.size >= weather.smallest_set and cards.all(cloud => cloud.kind == cards[0].kind)
 }
 
 // The cards may come in any order. When n heights all differ, and by less than n, they have no gap.
-pub fn is_front(cards: [Cloud]) -> Bool {
-  claim result == makes_a_front(cards)
+pub fn is_front(cards: [Cloud], weather: Weather) -> Bool {
+  claim result == makes_a_front(cards, weather)
 
-  if cards.size < smallest_set { return false }
+  if not weather.has_fronts or cards.size < weather.smallest_set { return false }
   has_no_gap = every i in 0..cards.size {
     every j in 0..i { 0 < (cards[i].height - cards[j].height).abs() < cards.size }
   }
@@ -71,11 +78,12 @@ pub fn picked(hand: [Cloud], picks: Picks) -> List<Cloud> {
   cards
 }
 
-pub fn is_set(hand: [Cloud], picks: Picks) -> Bool {
-  claim result == (makes_a_bank(picked(hand, picks)) or makes_a_front(picked(hand, picks)))
+pub fn is_set(hand: [Cloud], picks: Picks, weather: Weather) -> Bool {
+  claim result
+    == (makes_a_bank(picked(hand, picks), weather) or makes_a_front(picked(hand, picks), weather))
 
   cards = picked(hand, picks)
-  is_bank(cards) or is_front(cards)
+  is_bank(cards, weather) or is_front(cards, weather)
 }
 
 pub fn weight(hand: [Cloud], picks: Picks) -> Int {
@@ -94,24 +102,26 @@ pub fn whole(hand: [Cloud]) -> Picks {
 }
 
 // Whether these sets can be laid down one after another, each from the cards that are still free.
-pub spec fn can_lay(hand: [Cloud], free: Picks, sets: [Picks]) -> Bool {
+pub spec fn can_lay(hand: [Cloud], free: Picks, sets: [Picks], weather: Weather) -> Bool {
   if sets.size == 0 { return true }
-  (sets[0] & ~free) == 0 and is_set(hand, sets[0]) and can_lay(hand, free & ~sets[0], sets[1..])
+  (sets[0] & ~free) == 0
+    and is_set(hand, sets[0], weather)
+    and can_lay(hand, free & ~sets[0], sets[1..], weather)
 }
 
 pub spec fn left_over(free: Picks, sets: [Picks]) -> Picks {
   if sets.size == 0 { free } else { left_over(free & ~sets[0], sets[1..]) }
 }
 
-pub fn arrange(hand: [Cloud]) -> Arrangement {
+pub fn arrange(hand: [Cloud], weather: Weather) -> Arrangement {
   require hand.size <= largest_hand
 
-  claim can_lay(hand, whole(hand), result.sets)
+  claim can_lay(hand, whole(hand), result.sets, weather)
   claim result.loose == left_over(whole(hand), result.sets)
 
   // No other way to lay sets down leaves less.
   claim every other: List<Picks> {
-    if can_lay(hand, whole(hand), other) {
+    if can_lay(hand, whole(hand), other, weather) {
       weight(hand, result.loose) <= weight(hand, left_over(whole(hand), other))
     }
   }
@@ -121,62 +131,65 @@ pub fn arrange(hand: [Cloud]) -> Arrangement {
     result.sets.count(set => is_picked(set, at)) == if is_picked(result.loose, at) { 0 } else { 1 }
   }
 
-  claim every set in result.sets { is_set(hand, set) }
+  claim every set in result.sets { is_set(hand, set, weather) }
 
-  best = lightest(hand, whole(hand), possible_sets(hand))
-  proof only_sets_are_laid(hand, whole(hand), best.sets)
+  best = lightest(hand, whole(hand), possible_sets(hand, weather), weather)
+  proof only_sets_are_laid(hand, whole(hand), best.sets, weather)
   prove every at in 0..hand.size {
     best.sets.count(set => is_picked(set, at)) + Int(is_picked(best.loose, at)) == 1
   } by {
-    each_card_has_one_place(hand, whole(hand), best.sets, at)
+    each_card_has_one_place(hand, whole(hand), best.sets, at, weather)
   }
 
   best
 }
 
-pub fn unmatched_weight(hand: [Cloud]) -> Int {
+pub fn unmatched_weight(hand: [Cloud], weather: Weather) -> Int {
   require hand.size <= largest_hand
 
   // Some way to lay sets down leaves this much, and no way leaves less.
   claim any best: List<Picks> {
-    can_lay(hand, whole(hand), best) and result == weight(hand, left_over(whole(hand), best))
+    can_lay(hand, whole(hand), best, weather)
+      and result == weight(hand, left_over(whole(hand), best))
   }
 
   claim every other: List<Picks> {
-    if can_lay(hand, whole(hand), other) { result <= weight(hand, left_over(whole(hand), other)) }
+    if can_lay(hand, whole(hand), other, weather) {
+      result <= weight(hand, left_over(whole(hand), other))
+    }
   }
 
-  weight(hand, arrange(hand).loose)
+  weight(hand, arrange(hand, weather).loose)
 }
 
 // A set comes before those that are part of it, so that a long set isn't split for no gain.
-fn possible_sets(hand: [Cloud]) -> List<Picks> {
+fn possible_sets(hand: [Cloud], weather: Weather) -> List<Picks> {
   require hand.size <= largest_hand
 
-  claim lists_the_sets(hand, whole(hand), result)
+  claim lists_the_sets(hand, whole(hand), result, weather)
 
   var sets = List<Picks>()
   for picks in reverse 0..whole(hand) + 1 {
-    if is_set(hand, picks) { sets.push(picks) }
+    if is_set(hand, picks, weather) { sets.push(picks) }
   }
 
   sets
 }
 
 // The list has only sets, and among them each one that the free cards can make.
-spec fn lists_the_sets(hand: [Cloud], free: Picks, list: [Picks]) -> Bool {
-  (every set in list { is_set(hand, set) }) and every set: Picks {
-    if (set & ~free) == 0 and is_set(hand, set) { list.has(set) }
+spec fn lists_the_sets(hand: [Cloud], free: Picks, list: [Picks], weather: Weather) -> Bool {
+  (every set in list { is_set(hand, set, weather) }) and every set: Picks {
+    if (set & ~free) == 0 and is_set(hand, set, weather) { list.has(set) }
   }
 }
 
 // Tries each set that fits in the free cards as the next one to lay down.
-fn lightest(hand: [Cloud], free: Picks, possible: [Picks]) -> Arrangement {
-  proved require lists_the_sets(hand, free, possible)
+fn lightest(hand: [Cloud], free: Picks, possible: [Picks], weather: Weather) -> Arrangement {
+  proved require lists_the_sets(hand, free, possible, weather)
 
-  claim can_lay(hand, free, result.sets) and result.loose == left_over(free, result.sets)
+  claim can_lay(hand, free, result.sets, weather) and result.loose == left_over(free, result.sets)
   claim every other: List<Picks> {
-    if can_lay(hand, free, other) {
+    if can_lay(hand, free, other, weather) {
       weight(hand, result.loose) <= weight(hand, left_over(free, other))
     }
   }
@@ -186,18 +199,18 @@ fn lightest(hand: [Cloud], free: Picks, possible: [Picks]) -> Arrangement {
   fitting = possible.filter(set => (set & ~free) == 0)
   var best = Arrangement { sets: [], loose: free }
   for at, set in fitting {
-    invariant can_lay(hand, free, best.sets) and best.loose == left_over(free, best.sets)
+    invariant can_lay(hand, free, best.sets, weather) and best.loose == left_over(free, best.sets)
     invariant weight(hand, best.loose) <= weight(hand, free)
     invariant every other: List<Picks> {
-      if other.size > 0 and fitting[..at].has(other[0]) and can_lay(hand, free, other) {
+      if other.size > 0 and fitting[..at].has(other[0]) and can_lay(hand, free, other, weather) {
         weight(hand, best.loose) <= weight(hand, left_over(free, other))
       }
     }
 
-    prove is_set(hand, set) and (set & ~free) == 0
+    prove is_set(hand, set, weather) and (set & ~free) == 0
     prove set != 0
     prove (free & ~set) < free
-    rest = lightest(hand, free & ~set, fitting)
+    rest = lightest(hand, free & ~set, fitting, weather)
     if weight(hand, rest.loose) < weight(hand, best.loose) {
       best = Arrangement { sets: [set] + rest.sets, loose: rest.loose }
     }
@@ -206,23 +219,31 @@ fn lightest(hand: [Cloud], free: Picks, possible: [Picks]) -> Arrangement {
   best
 }
 
-proof fn each_card_has_one_place(hand: [Cloud], free: Picks, sets: [Picks], at: Int) {
-  require can_lay(hand, free, sets)
+proof fn each_card_has_one_place(
+  hand: [Cloud],
+  free: Picks,
+  sets: [Picks],
+  at: Int,
+  weather: Weather,
+) {
+  require can_lay(hand, free, sets, weather)
 
   claim sets.count(set => is_picked(set, at)) + Int(is_picked(left_over(free, sets), at))
     == Int(is_picked(free, at))
 
   if sets.size > 0 {
-    each_card_has_one_place(hand, free & ~sets[0], sets[1..], at)
+    each_card_has_one_place(hand, free & ~sets[0], sets[1..], at, weather)
   }
 }
 
-proof fn only_sets_are_laid(hand: [Cloud], free: Picks, sets: [Picks]) {
-  require can_lay(hand, free, sets)
+proof fn only_sets_are_laid(hand: [Cloud], free: Picks, sets: [Picks], weather: Weather) {
+  require can_lay(hand, free, sets, weather)
 
-  claim every set in sets { is_set(hand, set) }
+  claim every set in sets { is_set(hand, set, weather) }
 
-  if sets.size > 0 { only_sets_are_laid(hand, free & ~sets[0], sets[1..]) }
+  if sets.size > 0 {
+    only_sets_are_laid(hand, free & ~sets[0], sets[1..], weather)
+  }
 }
 
 spec fn are_close(cards: [Cloud]) -> Bool {
@@ -237,7 +258,7 @@ spec fn are_close(cards: [Cloud]) -> Bool {
 proof fn close_heights_are_in_a_row(cards: [Cloud]) {
   require cards.size >= 4, are_close(cards)
 
-  claim makes_a_front(cards)
+  claim are_in_a_row(cards)
 
   if cards.min_by(cloud => cloud.height) is some(lowest) {
     pigeonhole_in_range(cards, cloud => cloud.height, lowest.height, lowest.height + cards.size)
@@ -245,7 +266,7 @@ proof fn close_heights_are_in_a_row(cards: [Cloud]) {
 }
 
 proof fn heights_in_a_row_are_close(cards: [Cloud]) {
-  claim if makes_a_front(cards) { are_close(cards) }
+  claim if are_in_a_row(cards) { are_close(cards) }
 
   if cards.first_where(cloud => rises_from(cards, cloud.height)) is some(lowest) {
     heights = cards.map(cloud => cloud.height)

@@ -3,8 +3,10 @@ import ./clouds { Cloud }
 import ./day { Day, Event, Phase }
 import ./seats { Seat }
 import ./sky
+import ./weathers { Weather }
 
 pub data View {
+  weather: Weather,
   seat: Seat,
   hand: List<Cloud>,
   sky: List<Cloud>,
@@ -18,6 +20,7 @@ pub data View {
 // The view of the giant whose turn it is.
 pub fn of(today: Day) -> View {
   View {
+    weather: today.weather,
     seat: today.sky.over,
     hand: today.hand(today.sky.over),
     sky: today.sky.drifting,
