@@ -14,7 +14,8 @@ pub table Kind | letter: Str {
 // A pipe puffs nothing higher than this. Higher clouds only come from drifting.
 pub const highest_puff = 12
 
-// Two steps above the highest puff, so that every fresh cloud can pass both rivals before it rains.
+// Two steps above the highest puff, so that every fresh cloud can pass both rivals before it rains,
+// except in a downpour.
 pub const highest = 14
 
 pub type Height = Int where 1 <= it <= highest

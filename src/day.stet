@@ -2,7 +2,7 @@
 import ./clouds { Cloud, Kind }
 import ./seats { Seat }
 import ./sets
-import ./sky { Sky, has_drifted }
+import ./sky { Sky, bursts, has_drifted }
 import ./weathers { Weather }
 
 pub const hand_size = 9
@@ -58,7 +58,7 @@ pub type Day {
 
   // Nobody is soaked by a cloud that could still have thickened.
   claim every puddle in @puddles {
-    every cloud in puddle { cloud.height == 14 }
+    every cloud in puddle { bursts(cloud, @weather) }
   }
 
   // Nobody's day is cut short. Each giant has at least four turns, and one of them after a rival's
@@ -178,7 +178,7 @@ pub fn Day.play(edit self, move: Move) {
       :grab(cloud) =>
         @sky.over == old @sky.over and is_permutation(@sky.drifting + [cloud], old @sky.drifting)
       :drop(cloud) | :call(cloud) => Int(@sky.over) == (Int(old @sky.over) + 1) % 3
-        and has_drifted(old @sky.drifting + [cloud], @sky.drifting)
+        and has_drifted(old @sky.drifting + [cloud], @sky.drifting, @weather)
     }
   }
 
@@ -198,11 +198,12 @@ pub fn Day.play(edit self, move: Move) {
     }
   }
 
-  // As a turn ends, each 14 in the sky rains, even one just dropped, on the giant who plays next.
+  // As a turn ends, each cloud that bursts, even one just dropped, rains on the giant who plays
+  // next.
   claim every seat: Seat {
     before = old @puddles[Int(seat)]
     if succeeds and move is :drop(cloud) | :call(cloud) and seat == @sky.over {
-      @puddles[Int(seat)] == before + heaviest(old @sky.drifting + [cloud])
+      @puddles[Int(seat)] == before + heaviest(old @sky.drifting + [cloud], @weather)
     } else {
       @puddles[Int(seat)] == before
     }
@@ -259,7 +260,7 @@ fn Day.end_turn(edit self, cloud: Cloud, is_call: Bool) {
     @history.push(:called(seat))
   }
 
-  rain = @sky.drift()
+  rain = @sky.drift(@weather)
   @puddles[Int(@sky.over)].extend(rain)
   for fallen in rain { @history.push(:rained(@sky.over, fallen)) }
 }
@@ -273,7 +274,9 @@ spec fn told_of(seat: Seat, move: Move) -> [Event] {
   }
 }
 
-spec fn heaviest(aloft: [Cloud]) -> [Cloud] { aloft.filter(cloud => cloud.height == 14) }
+spec fn heaviest(aloft: [Cloud], weather: Weather) -> [Cloud] {
+  aloft.filter(cloud => bursts(cloud, weather))
+}
 
 pub spec fn Day.cloud_count(self) -> Int {
   held = @hands[0].size + @hands[1].size + @hands[2].size

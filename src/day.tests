@@ -23,6 +23,14 @@ test "a 12 that nobody takes rains on the giant who dropped it" {
   expect today.history.last() == :rained(:you, cloud("F14"))
 }
 
+test "in a downpour, a 12 that you drop soaks Grom at once" {
+  var today = staged(nearly, scattered, scattered, draws: "S2", weather: :downpour)
+  today.play(:draw)
+  today.play(:drop(cloud("F12")))
+  expect today.puddles[1] == cards("F12") and today.sky.drifting.is_empty()
+  expect today.history.last() == :rained(:grom, cloud("F12"))
+}
+
 test "a turn is one pick and then one drop" {
   var today = staged(nearly, scattered, scattered, draws: "S2")
   expect today.play(each(Move.drop(cloud("A1")), :call(cloud("A1")))) fails :must_pick
@@ -88,9 +96,11 @@ test "the day ends at dusk, unless its last turn is a call" {
 
 // Follows every card through a day of random moves, by the rules as the brief words them.
 test "each cloud is where a plain account says it is" (seed: u64) {
+  weather = each(Weather.all)
+  bursts_at = if weather is :downpour { 13 } else { 15 }
   var rng = random.new(seed), pouch = clouds.full_pouch()
   rng.shuffle(edit pouch)
-  var today = Day.deal(pouch, :you, :calm), hands = copy today.hands, aloft = List<(Kind, Int)>()
+  var today = Day.deal(pouch, :you, weather), hands = copy today.hands, aloft = List<(Kind, Int)>()
   var soakings = [0, 0, 0]
   pouch.remove_range(0, 27)
   for turn in 0..30 {
@@ -108,8 +118,8 @@ test "each cloud is where a plain account says it is" (seed: u64) {
     today.play(:drop(dropped))
     aloft.push((dropped.kind, dropped.height))
     for edit one in aloft { one.1 += 1 }
-    soakings[(turn + 1) % 3] += aloft.count(one => one.1 == 15)
-    aloft.retain(one => one.1 < 15)
+    soakings[(turn + 1) % 3] += aloft.count(one => one.1 == bursts_at)
+    aloft.retain(one => one.1 < bursts_at)
 
     sky_names = today.sky.drifting.map(one => "{one}")
     expect sky_names.sorted() == aloft.map(one => "{one.0.letter}{one.1}").sorted()

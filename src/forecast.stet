@@ -3,7 +3,6 @@ import ./day { Day }
 import ./seats { Seat }
 import ./sets { Arrangement, Picks, can_lay, left_over }
 
-pub const per_soaking = 2
 pub const right_call = -5
 pub const wrong_call = 10
 
@@ -28,7 +27,8 @@ pub fn score(today: Day, seat: Seat) -> Score {
   // It's the same weight that calls go by.
   claim result.unmatched == sets.unmatched_weight(held, today.weather)
 
-  claim result.rain == 2 * today.puddles[Int(seat)].size
+  claim result.rain
+    == (if today.weather is :downpour { 4 } else { 2 }) * today.puddles[Int(seat)].size
 
   // Nobody pays for another giant's call.
   claim (result.call != 0) == (today.caller == seat)
@@ -45,7 +45,7 @@ pub fn score(today: Day, seat: Seat) -> Score {
   Score {
     arrangement,
     unmatched,
-    rain: per_soaking * today.puddles[Int(seat)].size,
+    rain: today.weather.per_soaking * today.puddles[Int(seat)].size,
     call: if today.caller == seat { call_score(today, unmatched) } else { 0 },
   }
 }

@@ -61,6 +61,14 @@ test "each soaking costs 2, and a day that ends at dusk has no call" {
   expect Seat.all.map(seat => score(today, seat).gloom()) == [59 + 20, 59 + 18, 59 + 18]
 }
 
+test "in a downpour, each soaking costs 4" {
+  var today = staged(scattered, scattered, scattered, draws: "S11", weather: :downpour)
+  for _ in 0..30 { pass(edit today) }
+
+  // Each 11 rains two seats on, so only Hulda's last, which is bound for Grom, is still aloft.
+  expect Seat.all.map(seat => score(today, seat).gloom()) == [59 + 40, 59 + 36, 59 + 40]
+}
+
 test winners {
   [5, 9, 7]   => [:you]
   [0, -5, -5] => [:grom, :hulda]

@@ -29,11 +29,11 @@ pub fn rules() -> Text {
     A TURN    Draw from the pouch or take any cloud in the sky, and then drop one.
     THE SKY   After every turn, each dropped cloud drifts one seat and thickens by
               one: your F7 is F8 for Grom, F9 for Hulda, and F10 back at you.
-              A cloud that would pass {clouds.highest} bursts, and soaks the giant it reaches.
+              A cloud that would pass {calm.ceiling} bursts, and soaks the giant it reaches.
     CALLING   From hour {day.first_hour_to_call}, if a drop leaves you a loose weight of {day.most_to_call} or less, you
               may call the forecast. Each rival has one last turn. With no call,
               the day ends after {day.hours} hours, each of which is a turn for everyone.
-    GLOOM     Your loose weight, and {forecast.per_soaking} for each soaking. A caller takes off {-forecast.right_call}, but
+    GLOOM     Your loose weight, and {calm.per_soaking} for each soaking. A caller takes off {-forecast.right_call}, but
               adds {forecast.wrong_call} instead if a rival ends with less loose weight.
               The least gloom after the last day wins.
     RIVALS    They see what you take and drop, and never your hand. Hulda hates to

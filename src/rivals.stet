@@ -1,7 +1,6 @@
 // How the program's giants choose their moves.
 import ./clouds { Cloud }
 import ./day { Move }
-import ./forecast
 import ./prospects { point }
 import ./seats { Seat }
 import ./sets
@@ -9,13 +8,13 @@ import ./sky
 import ./tracking
 import ./view { View }
 
-const soaking = forecast.per_soaking * point
+fn soaking(seen: View) -> Int { seen.weather.per_soaking * point }
 
 // Caution is what a giant will pay to deny one unit of a rival's appetite, and spite is what
-// they'll pay to aim a cloud's rain at a rival.
+// they'll pay to aim a cloud's rain at a rival, in percent of what the soaking costs.
 table Temper | caution: Int | spite: Int | calls_with: Int {
-  stormy     | 4            | 15         | day.most_to_call
-  wary       | 10           | 5          | 1
+  stormy     | 4            | 75         | day.most_to_call
+  wary       | 10           | 25         | 1
 }
 
 fn temper_of(seat: Seat) -> Temper {
@@ -54,7 +53,7 @@ fn pick(seen: View) -> Move {
     burdens = prospects.burdens(copy seen.hand + [cloud], seen.is_last_turn())
     as_it_is = burdens[seen.hand.size]
     at_best = burdens.min() else panic("a hand isn't empty")
-    gain = as_it_is - at_best + if soon_soaks(seen, cloud) == seen.seat { soaking } else { 0 }
+    gain = as_it_is - at_best + if soon_soaks(seen, cloud) == seen.seat { soaking(seen) } else { 0 }
     if gain > max(best_gain, draw_gain(as_it_is)) and would_keep(seen, cloud) {
       choice = :grab(cloud)
       best_gain = gain
@@ -90,12 +89,12 @@ fn cost_aloft(seen: View, cloud: Cloud) -> Int {
   }
 
   target = soon_soaks(seen, cloud) else return cost
-  if target == seen.seat { cost + soaking } else { cost - temper.spite }
+  if target == seen.seat { cost + soaking(seen) } else { cost - soaking(seen) * temper.spite / 100 }
 }
 
 // A low cloud has far to go, and is likely to be taken or to outlast the day, so it's no threat.
 fn soon_soaks(seen: View, cloud: Cloud) -> Seat? {
-  if sky.after(cloud, 6) is none { seen.rain_target(cloud) } else { none }
+  if sky.after(cloud, 6, seen.weather) is none { seen.rain_target(cloud) } else { none }
 }
 
 // The cloud to drop with a call, if the hand is light enough for this giant's nerve. The guess only

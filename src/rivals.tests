@@ -2,6 +2,7 @@ import random
 import ./day { Day, Event }
 import ./helpers { at_hour_four, cards, cloud, nearly, pass, scattered, staged }
 import ./seats { Seat }
+import ./weathers { Weather }
 
 fn next_move(today: Day) -> Move { choose(view.of(today)) }
 
@@ -27,9 +28,9 @@ test "a rival leaves a useless cloud, and drops its heaviest stray" {
 }
 
 // Both sets are made, and one of the two strays has to go.
-fn choice_between(strays: Str, seat: Seat, history: [Event]) -> Move {
+fn choice_between(strays: Str, seat: Seat, history: [Event], weather: Weather = :calm) -> Move {
   choose(View {
-    weather: :calm,
+    weather,
     seat,
     hand: cards("B1 B1 B1 B1 C14 C14 C14 C14 {strays}"),
     sky: [],
@@ -65,6 +66,25 @@ test "Grom calls with 3, where Hulda waits for 1" {
 
 test "a rival would rather soak another giant than itself" {
   expect choice_between("F12 V11", each(Seat.grom, :hulda), []) == :drop(cloud("V11"))
+}
+
+test "in a downpour it's a 10 that would soak it, and a 7 isn't far behind" {
+  seat = each(Seat.all)
+  expect choice_between("F10 V9", seat, []) == :drop(cloud("F10"))
+  expect choice_between("F10 V9", seat, [], :downpour) == :drop(cloud("V9"))
+  expect choice_between("F7 V6", seat, [], :downpour) == :drop(cloud("V6"))
+}
+
+test "in a downpour, a giant keeps 3 more to dodge a soaking, but not 5" {
+  seat = each(Seat.all)
+  expect choice_between("F7 V4", seat, [], :downpour) == :drop(cloud("V4"))
+  expect choice_between("F10 V5", seat, [], :downpour) == :drop(cloud("F10"))
+}
+
+test "Grom will pay 1.5 to soak a rival, and 3 in a downpour" {
+  seen = View { ..view.of(staged(nearly, nearly, nearly, draws: "F1")), seat: :grom }
+  expect cost_aloft(seen, cloud("V11")) == -15
+  expect cost_aloft(View { ..seen, weather: :downpour }, cloud("V11")) == -30
 }
 
 test "a rival doesn't call with the cloud that soaks it, when another does as well" {

@@ -71,6 +71,12 @@ test "the weather comes straight under the hour, and the hand is arranged for it
     """
 }
 
+test "in a downpour, other clouds are due to soak you" {
+  var today = staged(nearly, scattered, scattered, draws: "S9", weather: :downpour)
+  for _ in 0..3 { pass(edit today) }
+  expect shown(today).contains("\n  Sky      S10 (due to soak you)  S11  S12\n")
+}
+
 test "it shows what both rivals hold, and asks about a sky of one cloud" {
   var today = staged(nearly, scattered, scattered, draws: "S2")
   pass(edit today)
@@ -194,7 +200,8 @@ test "each move's row says what then happens, on any turn when you could call" {
   curl = Cloud { kind: :curl, height: each(1..=14) }
   move = each(Move.drop(curl), :call(curl))
   hand = "B5 B6 B7 B8 F3 F10 F12 A1 {curl}"
-  var today = staged(hand, nearly, nearly, draws: "F1", leader: seats.after(:you, 30 - turn))
+  weather = each(Weather.calm, :downpour)
+  var today = staged(hand, nearly, nearly, "F1", seats.after(:you, 30 - turn), weather)
   for _ in 0..turn { pass(edit today) }
   today.play(:draw)
   foretold = cells_for(table_for(view.of(today)), move)
@@ -210,7 +217,8 @@ test "each move's row says what then happens, on any turn when you could call" {
     pass(edit today)
   }
 
-  soaked = Seat.all.first_where(seat => today.puddles[Int(seat)].has(cloud("C14")))
+  fallen = Cloud { ..curl, height: if weather is :downpour { max(12, curl.height) } else { 14 } }
+  soaked = Seat.all.first_where(seat => today.puddles[Int(seat)].has(fallen))
   expect foretold == ["1", offered[1], offered[2], soaked.map(seat => "{name(seat)}") else "-"]
 }
 

@@ -52,7 +52,7 @@ fn is_plainly_a_set(pile: [Cloud], weather: Weather) -> Bool {
   rises = every i in 1..heights.size { heights[i] == heights[i - 1] + 1 }
   is_one_kind = Set.of(pile.map(cloud => cloud.kind)).size == 1
   match weather {
-    :calm => pile.size >= 4 and (rises or is_one_kind)
+    :calm | :downpour => pile.size >= 4 and (rises or is_one_kind)
     :gale => pile.size >= 5 and (rises or is_one_kind)
     :fog => pile.size >= 4 and is_one_kind
   }

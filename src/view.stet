@@ -55,10 +55,11 @@ pub fn View.if_calling(self) -> View { View { ..self, turns_after: 2, caller: @s
 
 // What a cloud dropped now will be when it's offered this many turns later, if it ever is.
 pub fn View.on_arrival(self, cloud: Cloud, steps: Size) -> Cloud? {
-  if steps <= @turns_after { sky.after(cloud, steps) } else { none }
+  if steps <= @turns_after { sky.after(cloud, steps, @weather) } else { none }
 }
 
 // Who this cloud will soak if it's left to drift, unless the day ends first.
 pub fn View.rain_target(self, cloud: Cloud) -> Seat? {
-  if clouds.highest - cloud.height <= @turns_after { sky.rains_on(cloud, @seat) } else { none }
+  if sky.turns_to_rain(cloud, @weather) - 1 > @turns_after { return none }
+  sky.rains_on(cloud, @seat, @weather)
 }

@@ -1,10 +1,10 @@
 import ./helpers { cloud, nearly, pass, staged }
 
 // Everyone draws fleeces and could call, and the only curl is the one under test.
-fn day_at(turn: Int, called_at: Int?, curl: Cloud) -> Day {
+fn day_at(turn: Int, called_at: Int?, curl: Cloud, weather: Weather) -> Day {
   hand = "B5 B6 B7 B8 F3 F10 F12 A1 {curl}"
   hands = Seat.all.map(seat => if Int(seat) == turn % 3 { hand } else { nearly })
-  var today = staged(hands[0], hands[1], hands[2], draws: "F1")
+  var today = staged(hands[0], hands[1], hands[2], draws: "F1", weather: weather)
   for at in 0..turn {
     if at == called_at {
       today.play(:draw)
@@ -32,7 +32,8 @@ test "what a giant is told of a drop is what then happens, up to the day's end" 
     (31, some(29)),
   )
   curl = Cloud { kind: :curl, height: each(1..=14) }
-  var today = day_at(turn, called_at, curl)
+  weather = each(Weather.calm, :downpour)
+  var today = day_at(turn, called_at, curl, weather)
   today.play(:draw)
   seen = of(today)
   today.play(:drop(curl))
@@ -44,7 +45,8 @@ test "what a giant is told of a drop is what then happens, up to the day's end" 
     pass(edit today)
   }
 
-  soaked = Seat.all.first_where(seat => today.puddles[Int(seat)].has(cloud("C14")))
+  fallen = Cloud { ..curl, height: if weather is :downpour { max(12, curl.height) } else { 14 } }
+  soaked = Seat.all.first_where(seat => today.puddles[Int(seat)].has(fallen))
   expect seen.rain_target(curl) == soaked
   expect seen.is_last_turn() == not plays_again
   for steps in 1..=2 {
