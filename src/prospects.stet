@@ -1,5 +1,6 @@
 // A giant's rough guess at how a hand will turn out. It guides play, and is never used for a score.
 import ./clouds { Cloud }
+import ./day
 import ./sets { Picks }
 import ./weathers { Weather }
 
@@ -19,16 +20,16 @@ data Group { picks: Picks, saving: Cost }
 
 // For each card of the hand, the burden that's left if that card is dropped. On a last turn,
 // nothing more can be collected, so it's just the unmatched weight.
-pub fn burdens(hand: [Cloud], is_last_turn: Bool) -> List<Int> {
+pub fn burdens(hand: [Cloud], is_last_turn: Bool, weather: Weather) -> List<Int> {
   require hand.size <= sets.largest_hand
 
   claim result.size == hand.size and every burden in result { -3 * dearest <= burden <= dearest }
 
-  groups = groups_in(hand, is_last_turn)
+  groups = groups_in(hand, is_last_turn, weather)
   total = cost(hand, is_last_turn)
   List.filled_by(hand.size, at => {
     kept = groups.filter(group => not sets.is_picked(group.picks, at))
-    total - cost([hand[at]], is_last_turn) - best_saving(kept)
+    total - cost([hand[at]], is_last_turn) - best_saving(kept, weather)
   })
 }
 
@@ -38,18 +39,18 @@ fn cost(cards: [Cloud], is_last_turn: Bool) -> Cost {
   point * cards.sum(cloud => cloud.height + if is_last_turn { 0 } else { nuisance })
 }
 
-fn groups_in(hand: [Cloud], is_last_turn: Bool) -> List<Group> {
+fn groups_in(hand: [Cloud], is_last_turn: Bool, weather: Weather) -> List<Group> {
   require hand.size <= sets.largest_hand
 
   claim never panics
 
-  fewest = if is_last_turn { Weather.calm.smallest_set } else { 2 }
+  fewest = if is_last_turn { weather.smallest_set } else { 2 }
   var groups = List<Group>()
   for picks in 0..=sets.whole(hand) {
     if picks.count_ones() < fewest { continue }
     cards = sets.picked(hand, picks)
     prove any at in 0..hand.size { sets.is_picked(picks, at) }
-    percent = chance_of_a_set(cards)
+    percent = chance_of_a_set(cards, weather)
     if percent > 0 {
       groups.push(Group { picks, saving: cost(cards, is_last_turn) * percent / 100 })
     }
@@ -58,36 +59,44 @@ fn groups_in(hand: [Cloud], is_last_turn: Bool) -> List<Group> {
   groups
 }
 
-// In percent. Three in a row can be finished at either end, so they're the best start.
-fn chance_of_a_set(cards: [Cloud]) -> Int {
+// In percent.
+fn chance_of_a_set(cards: [Cloud], weather: Weather) -> Int {
   require cards.size > 0
 
   claim 0 <= result <= 100
 
-  if cards.size >= Weather.calm.smallest_set {
-    return if sets.is_bank(cards, :calm) or sets.is_front(cards, :calm) { 100 } else { 0 }
+  if cards.size >= weather.smallest_set {
+    return if sets.is_bank(cards, weather) or sets.is_front(cards, weather) { 100 } else { 0 }
   }
 
   heights = cards.map(cloud => cloud.height).sorted()
   span = heights[heights.size - 1] - heights[0]
   all_differ = every at in 1..heights.size { heights[at - 1] != heights[at] }
-  is_one_kind = cards.all(cloud => cloud.kind == cards[0].kind)
-  if all_differ and span < cards.size {
-    if cards.size == 3 { 65 } else { 30 }
-  } else if is_one_kind or (all_differ and span < Weather.calm.smallest_set) {
-    if cards.size == 3 { 50 } else { 20 }
-  } else {
-    0
-  }
+  suits_a_front = weather.has_fronts and all_differ and span < weather.smallest_set
+  suits_a_bank = cards.all(cloud => cloud.kind == cards[0].kind)
+  if not suits_a_front and not suits_a_bank { return 0 }
+  chance_of_finishing(weather.smallest_set - cards.size, suits_a_front and span < cards.size)
 }
 
-// A hand only has room for two sets.
-fn best_saving(groups: [Group]) -> Int {
+// Heights in a row can be finished at either end, so they're the best start.
+table chance_of_finishing(missing: Int, is_a_row: Bool) -> Int {
+  1 | true  => 65
+  1 | false => 50
+  2 | true  => 30
+  2 | false => 20
+  _ | true  => 12
+  _ | false => 8
+}
+
+// A hand only has room for two sets, or for one in a gale.
+fn best_saving(groups: [Group], weather: Weather) -> Int {
   claim 0 <= result <= 2 * dearest
 
+  has_room_for_two = 2 * weather.smallest_set <= day.hand_size
   var best = 0
   for at, first in groups {
     best = max(best, first.saving)
+    if not has_room_for_two { continue }
     for second in groups[..at] {
       if (first.picks & second.picks) == 0 { best = max(best, first.saving + second.saving) }
     }

@@ -50,7 +50,7 @@ fn pick(seen: View) -> Move {
 
   var choice = Move.draw, best_gain = 0
   for cloud in seen.sky {
-    burdens = prospects.burdens(copy seen.hand + [cloud], seen.is_last_turn())
+    burdens = prospects.burdens(copy seen.hand + [cloud], seen.is_last_turn(), seen.weather)
     as_it_is = burdens[seen.hand.size]
     at_best = burdens.min() else panic("a hand isn't empty")
     gain = as_it_is - at_best + if soon_soaks(seen, cloud) == seen.seat { soaking(seen) } else { 0 }
@@ -71,7 +71,7 @@ fn would_keep(seen: View, cloud: Cloud) -> Bool {
 
 fn discard(seen: View) -> Move {
   if seen.are_calls_open() and best_call(seen) is some(cloud) { return :call(cloud) }
-  burdens = prospects.burdens(seen.hand, seen.is_last_turn())
+  burdens = prospects.burdens(seen.hand, seen.is_last_turn(), seen.weather)
   costs = List.filled_by(burdens.size, at => burdens[at] + cost_aloft(seen, seen.hand[at]))
   :drop(seen.hand[costs.find_min_by(cost => cost) else panic("a hand isn't empty")])
 }
@@ -84,7 +84,7 @@ fn cost_aloft(seen: View, cloud: Cloud) -> Int {
   for steps in 1..=2 {
     if seen.on_arrival(cloud, steps) is some(offered) {
       tells = tracking.tells_of(seen.history, seats.after(seen.seat, steps))
-      cost += temper.caution * tells.appetite(offered)
+      cost += temper.caution * tells.appetite(offered, seen.weather)
     }
   }
 
@@ -103,7 +103,7 @@ fn best_call(seen: View) -> Cloud? {
   claim if result is some(cloud) { can_call_with(seen, cloud) }
 
   nerve = temper_of(seen.seat).calls_with
-  guesses = prospects.burdens(seen.hand, is_last_turn: true)
+  guesses = prospects.burdens(seen.hand, is_last_turn: true, weather: seen.weather)
   if guesses.all(guess => guess > nerve * point) { return none }
 
   // Of the clouds that leave the least, let go the one that does the least harm aloft.

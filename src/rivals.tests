@@ -48,6 +48,50 @@ test "a rival holds back the kind that you collect" {
   expect choice_between("F7 V6", seat, [:grabbed(:you, cloud("F1"))]) == :drop(cloud("V6"))
 }
 
+test "in fog, a rival defends against your bank, and not against a front" {
+  // From Hulda, V6 would come as a 7, next to your 6, and F5 as the 6 that you have already.
+  took: List<Event> = [:grabbed(:you, cloud("A6"))]
+  expect choice_between("V6 F5", :hulda, took) == :drop(cloud("F5"))
+  expect choice_between("V6 F5", :hulda, took, :fog) == :drop(cloud("V6"))
+  expect choice_between("A6 F5", :hulda, took, :fog) == :drop(cloud("F5"))
+}
+
+// A giant's choice on the first turn of a day. With ten clouds in the hand, that's a drop.
+fn early_choice(hand: Str, aloft: Str, weather: Weather) -> Move {
+  held = cards(hand)
+  choose(View {
+    weather,
+    seat: each(Seat.all),
+    hand: held,
+    sky: cards(aloft),
+    phase: if held.size == 10 { :dropping } else { :picking },
+    turn: 0,
+    turns_after: 29,
+    caller: none,
+    history: [],
+  })
+}
+
+test "in fog, a giant takes a cloud for a bank, and not for a front" {
+  hand = "A9 B10 C11 F1 F2 F5 H1 M2 S5"
+  expect early_choice(hand, "V8", :calm) == :grab(cloud("V8"))
+  expect early_choice(hand, "V8", :fog) == :draw
+  expect early_choice(hand, "V8 F3", :fog) == :grab(cloud("F3"))
+}
+
+test "in a gale, a giant takes the fifth cloud of a set" {
+  expect early_choice("F3 F6 F9 F12 A1 B1 C1 H2 M2", "F11", :gale) == :grab(cloud("F11"))
+  expect early_choice("A8 B9 C10 F11 V1 S1 C1 H2 M2", "H12", :gale) == :grab(cloud("H12"))
+}
+
+test "in a gale, a giant doesn't collect a second set, since nine clouds have no room for it" {
+  bank = "F1 F1 F2 F2 F2"
+  expect early_choice("{bank} V7 V9 V11 A4", "V8", :calm) == :grab(cloud("V8"))
+  expect early_choice("{bank} V7 V9 V11 A4", "V11", :gale) == :draw
+  expect early_choice("{bank} V7 V8 V9 V11 A4", "", :calm) == :drop(cloud("A4"))
+  expect early_choice("{bank} V7 V8 V9 V11 A4", "", :gale) == :drop(cloud("V11"))
+}
+
 test "a rival judges a cloud by the height at which it will reach you" {
   took: List<Event> = [:grabbed(:you, cloud("A9"))]
 
@@ -210,8 +254,8 @@ test "on a last turn, any giant takes M4 to cut their loose weight from 24 to 6"
 }
 
 // The least loose weight that a drop can leave, by the rules of scoring.
-fn least_left(held: [Cloud]) -> Int {
-  left = held.map(one => sets.unmatched_weight(day.without(held, one), :calm))
+fn least_left(held: [Cloud], weather: Weather) -> Int {
+  left = held.map(one => sets.unmatched_weight(day.without(held, one), weather))
   left.min() else panic("a hand isn't empty")
 }
 
@@ -219,11 +263,12 @@ test "on a last turn, a giant judges each cloud by the loose weight that it woul
   hand: [Cloud; 9],
   aloft: [Cloud; 3],
   seat: Seat,
+  weather: Weather,
 ) {
   // The two turns after a call, and the three of the last hour.
   (turn, turns_after) = each((10, 1), (11, 0), (27, 2), (28, 1), (29, 0))
   seen = View {
-    weather: :calm,
+    weather,
     seat,
     hand: copy hand[..],
     sky: copy aloft[..],
@@ -235,11 +280,12 @@ test "on a last turn, a giant judges each cloud by the loose weight that it woul
   }
 
   // A cloud has to save more than 7, or more than a third of the loose weight, to beat a draw.
-  loose = sets.unmatched_weight(hand, :calm)
+  loose = sets.unmatched_weight(hand, weather)
   var best = Move.draw, most_saved = min(7, loose / 3)
+  (three_turns_from_rain, gloom) = if weather is :downpour { (10, 4) } else { (12, 2) }
   for one in aloft {
-    is_due_to_soak = one.height == 12 and turns_after == 2
-    saved = loose - least_left(seen.hand + [one]) + if is_due_to_soak { 2 } else { 0 }
+    is_due_to_soak = one.height == three_turns_from_rain and turns_after == 2
+    saved = loose - least_left(seen.hand + [one], weather) + if is_due_to_soak { gloom } else { 0 }
     if saved > most_saved and would_keep(seen, one) {
       best = :grab(one)
       most_saved = saved
@@ -253,8 +299,9 @@ test "on the day's very last turn, a giant drops what leaves the least loose wei
   hand: [Cloud; 10],
   seat: Seat,
 ) {
+  weather = each(Weather.all)
   seen = View {
-    weather: :calm,
+    weather,
     seat,
     hand: copy hand[..],
     sky: [],
@@ -266,15 +313,20 @@ test "on the day's very last turn, a giant drops what leaves the least loose wei
   }
 
   :drop(let_go) = choose(seen) else panic("the forecast has been called already")
-  extra = sets.unmatched_weight(day.without(hand, let_go), :calm) - least_left(hand)
+  extra = sets.unmatched_weight(day.without(hand, let_go), weather) - least_left(hand, weather)
 
-  // Only a 14 can still rain, and Grom will pay a point to see that.
-  expect extra == 0 or (extra == 1 and seat is :grom and let_go.height == 14)
+  if weather is :downpour {
+    // Only a 12 can still rain. Grom will pay 3 to see that, and the others 1.
+    expect extra == 0 or (let_go.height >= 12 and extra <= if seat is :grom { 3 } else { 1 })
+  } else {
+    // Only a 14 can still rain, and Grom will pay a point to see that.
+    expect extra == 0 or (extra == 1 and seat is :grom and let_go.height == 14)
+  }
 }
 
 test "every move that a rival chooses is allowed" (seed: u64, first: Seat) {
   var rng = random.new(seed), pouch = clouds.full_pouch()
   rng.shuffle(edit pouch)
-  var today = Day.deal(pouch, first, :calm)
+  var today = Day.deal(pouch, first, each(Weather.all))
   while today.phase() is not :over { expect today.play(next_move(today)) succeeds }
 }

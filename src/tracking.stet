@@ -2,6 +2,7 @@
 import ./clouds { Cloud, Kind }
 import ./day { Event }
 import ./seats { Seat }
+import ./weathers { Weather }
 
 pub data Tells {
   held: List<Cloud> = [],    // Taken from the sky, and not dropped since.
@@ -24,17 +25,19 @@ pub fn tells_of(history: [Event], seat: Seat) -> Tells {
 }
 
 // How likely a cloud is to suit the front that a giant took another for, by the gap between them.
-table front_appeal(gap: Int) -> Int {
-  1    => 3
-  2    => 2
-  3    => 1
-  else => 0
+table front_appeal(gap: Int, weather: Weather) -> Int {
+  _ | :fog  => 0
+  1 | _     => 3
+  2 | _     => 2
+  3 | _     => 1
+  4 | :gale => 1
+  _ | _     => 0
 }
 
 const bank_appeal = 4
 
 // How much this giant seems to want a cloud, where 0 means that nothing suggests it.
-pub fn Tells.appetite(self, offered: Cloud) -> Int {
+pub fn Tells.appetite(self, offered: Cloud, weather: Weather) -> Int {
   of_its_kind = if @spurned.has(offered.kind) {
     0
   } else {
@@ -44,7 +47,7 @@ pub fn Tells.appetite(self, offered: Cloud) -> Int {
   for_a_front = if @held.any(held => held.height == offered.height) {
     0
   } else {
-    @held.sum(held => front_appeal((held.height - offered.height).abs()))
+    @held.sum(held => front_appeal((held.height - offered.height).abs(), weather))
   }
 
   of_its_kind * bank_appeal + for_a_front
