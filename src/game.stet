@@ -12,12 +12,14 @@ import ./rivals
 import ./screen
 import ./seats { Seat }
 import ./view
+import ./weathers { Choice, Weather }
 
 pub type Days = Int where it >= 1, "must be at least 1"
 
 pub type Game {
   seed: u64,
   days: Days,
+  choice: Choice?,
   number: Days = 1,  // Which day this is.
   today: Day,
   gloom: [Int; 3] = [0, 0, 0],
@@ -26,25 +28,33 @@ pub type Game {
   // The table shows the hand of whoever is to play, so the game only ever waits on your turn.
   claim @is_over or (@today.sky.over is :you and @today.phase() is not :over)
   claim @number <= @days
+  claim @today.weather == weathers.on_day(@number, @seed, @choice)
 
-pub fn Game.new(seed: u64, days: Days) -> Game {
+pub fn Game.new(seed: u64, days: Days, choice: Choice? = none) -> Game {
   claim never panics
 
-  Game { seed, days, today: deal(seed, 1) }
+  Game { seed, days, choice, today: deal(seed, 1, weathers.on_day(1, seed, choice)) }
 }
 
 // A day's cards depend only on the seed and the day's number.
-fn deal(seed: u64, number: Days) -> Day {
+fn deal(seed: u64, number: Days, weather: Weather) -> Day {
   // The shuffle loses no cloud, and makes none up.
   claim is_permutation(
     result.hands[0] + result.hands[1] + result.hands[2] + result.pouch,
     clouds.full_pouch(),
   )
   claim Int(result.sky.over) == (number - 1) % 3 and result.turn == 0 and not result.has_picked
+  claim result.weather == weather
 
   var rng = random.stream(seed, number), pouch = clouds.full_pouch()
   rng.shuffle(edit pouch)
-  Day.deal(pouch, leader(number), :calm)
+  Day.deal(pouch, leader(number), weather)
+}
+
+pub proof fn weather_never_changes_the_deal(seed: u64, number: Days, a: Weather, b: Weather) {
+  claim if deal(seed, number, a) returns one and deal(seed, number, b) returns other {
+    one.hands == other.hands and one.pouch == other.pouch
+  }
 }
 
 // The lead passes downwind each day.
@@ -162,7 +172,7 @@ fn Game.play(edit self, move: Move) -> List<Text> {
     }
 
     @number += 1
-    @today = deal(@seed, @number)
+    @today = deal(@seed, @number, weathers.on_day(@number, @seed, @choice))
     lines.append(dawn(@number, @days))
     rivals_play(edit @today)
     lines.append(screen.story(@today.history))
@@ -180,7 +190,7 @@ fn rivals_play(edit today: Day) {
   // They play up to your turn, and never play it for you.
   claim today.phase() is :over or today.sky.over is :you
   claim today.turn <= old today.turn + 2 and today.hand(:you) == (old today).hand(:you)
-  claim today.history.size >= old today.history.size
+  claim today.history.size >= old today.history.size and today.weather == old today.weather
 
   spec your_turn = today.turn + (3 - Int(today.sky.over)) % 3
   while today.phase() is not :over and today.sky.over is not :you {

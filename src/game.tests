@@ -44,8 +44,14 @@ test "a refused line, or a question, changes nothing" {
 }
 
 test "a seed repeats its deals, and each day has its own" {
-  expect deal(7, 2) == deal(7, 2)
-  expect deal(7, 1).hands != deal(7, 2).hands and deal(7, 1).hands != deal(8, 1).hands
+  expect deal(7, 2, :calm) == deal(7, 2, :calm)
+  expect deal(7, 1, :calm).hands != deal(7, 2, :calm).hands
+    and deal(7, 1, :calm).hands != deal(8, 1, :calm).hands
+}
+
+test "a day has the same deal in every weather" (seed: u64, number: Days, weather: Weather) {
+  (usual, other) = (deal(seed, number, :calm), deal(seed, number, weather))
+  expect other.hands == usual.hands and other.pouch == usual.pouch
 }
 
 test "a day's deal doesn't depend on how the day before was played" (seed: u64) {
@@ -55,7 +61,7 @@ test "a day's deal doesn't depend on how the day before was played" (seed: u64) 
   }
 
   // Grom leads the second day, so you haven't touched your hand yet.
-  expect game.today.hand(:you) == deal(seed, 2).hand(:you)
+  expect game.today.hand(:you) == deal(seed, 2, :calm).hand(:you)
 }
 
 test "a rival does hold each cloud that the table says it does" (seed: u64) {
@@ -71,7 +77,7 @@ test "a rival does hold each cloud that the table says it does" (seed: u64) {
 }
 
 test "when you follow the hints, nobody lets go the cloud that they've just taken" (seed: u64) {
-  var game = Game.new(seed, 3), taken = ""
+  var game = Game.new(seed, 4), taken = ""
   for line in play_out(edit game) {
     match line.trim_suffix(".").words().list() {
       ["You", "draw", _] => taken = ""

@@ -50,8 +50,8 @@ test "a wrong option is refused" with scenarios {
 }
 
 // What a game prints for these lines, which are separated by commas, until the player leaves.
-fn transcript(seed: Int, typed: Str) -> Text {
-  run = run_command("--seed {seed}", input: "{typed.replace(", ", "\n")}\nquit\n")
+fn transcript(seed: u64, typed: Str, options: Str = "") -> Text {
+  run = run_command("--seed {seed} {options}", input: "{typed.replace(", ", "\n")}\nquit\n")
   expect run.exit_code == 0 and run.stderr == ""
   run.stdout
 }
@@ -149,6 +149,75 @@ test "on your last turn, a hint takes the cloud that leaves the least now" with 
         By kind  A2 A6 | B12 | C4 C5 C10 C11 | S1 S3
       Draw, or take a cloud from the sky?
       The wind whispers: take M4
+      """)
+  })
+}
+
+test "a list with an empty or unknown weather is refused, even a spare one" with scenarios {
+  with_tool(() => {
+    run = run_command("--seed 1 --days 1 --weather={each("", "hail", "fog,,gale", "fog,hail")}")
+    expect run.exit_code == 2 and run.stdout == ""
+    expect ["calm", "gale", "fog", "downpour"].all(name => run.stderr.contains(name))
+  })
+}
+
+test "--help gives --weather, and fits 80 columns" with scenarios {
+  with_tool(() => {
+    printed = run_command("--help").stdout
+    expect printed.contains("--weather") and printed.lines().all(line => line.size <= 80)
+  })
+}
+
+test "in a gale, a bank of four is loose" with scenarios {
+  with_tool(() => {
+    printed = transcript(827, "draw", "--weather gale")
+    expect printed.contains("""
+      Hour 1 of 10
+        Weather  gale (a set needs five clouds or more)
+        Sky      clear
+        Loose    V2 V4 A5 M6 A7 A10 A12 B12 M12  (weight 70)
+      """)
+    expect printed.contains("""
+      You draw V3.
+        Front    V2 V3 V4 A5 M6 A7
+        Loose    A10 A12 B12 M12  (weight 46)
+        By kind  A5 A7 A10 A12 | B12 | M6 M12 | V2 V3 V4
+        Move      leaves  Grom sees  Hulda sees  rains on
+        drop V2       46  V3         V4          Grom
+        drop V3       70  V4         V5          you
+      """)
+  })
+}
+
+test "in fog, a front is loose" with scenarios {
+  with_tool(() => {
+    printed = transcript(22, "look, draw", "--weather Fog,gale,FOG,calm")
+    expect printed.contains("\n=== Day 1 of 3. You lead. ===\n")
+    expect printed.count("""
+      Hour 1 of 10
+        Weather  fog (no fronts, only banks)
+        Sky      clear
+        Loose    S1 V2 C3 F3 H3 A4 A8 B9 A11  (weight 44)
+      """)
+      == 2
+    expect printed.contains("""
+      You draw A5.
+        Bank     A4 A5 A8 A11
+        Loose    S1 V2 C3 F3 H3 B9  (weight 21)
+      """)
+  })
+}
+
+test "in a downpour, the table of drops stops at 12" with scenarios {
+  with_tool(() => {
+    printed = transcript(264, "draw", "--weather downpour")
+    expect printed.contains("\n  Weather  downpour (clouds burst past 12, and a soaking costs 4)\n")
+    expect printed.contains("""
+        drop H9       62  H10        H11         Grom
+        drop H10      31  H11        H12         you
+        drop S11      20  S12        -           Hulda
+        drop V12       8  -          -           Grom
+      Which cloud will you drop?
       """)
   })
 }
