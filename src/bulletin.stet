@@ -3,6 +3,7 @@ import ./day { Day }
 import ./forecast { Score }
 import ./screen
 import ./seats { Seat }
+import ./weathers { Weather }
 
 table outlook(unmatched: Int) -> Str {
   0       => "glorious, not a stray cloud anywhere"
@@ -39,6 +40,11 @@ pub fn forecast_for(today: Day, scores: [Score; 3]) -> List<Text> {
 pub fn standings(gloom: [Int; 3]) -> Text {
   ranked = Seat.all.sorted_by(seat => gloom[Int(seat)])
   "Total gloom: {ranked.map(seat => "{screen.name(seat)} {gloom[Int(seat)]}").join(", ")}."
+}
+
+// The prompt between two days.
+pub fn tomorrow(number: Int, weather: Weather) -> List<Text> {
+  ["Tomorrow: {weather.with_note()}.", "Type next to begin day {number}."]
 }
 
 pub fn verdict(gloom: [Int; 3]) -> Text {

@@ -2,7 +2,7 @@
 import ./clouds
 import ./day { Move, Phase }
 
-pub type Command = play(Move) | look | hint | rules | help | quit
+pub type Command = play(Move) | look | hint | next | rules | help | quit
 
 pub const help = """
     draw      take the top cloud of the pouch (or just d)
@@ -11,6 +11,7 @@ pub const help = """
     call F7   drop it, and call the forecast
     look      show the table again
     hint      ask what an old giant would do
+    next      begin the next day, after a forecast (or just an empty line)
     rules     how to play
     quit      leave the game
   """
@@ -25,10 +26,12 @@ pub fn line_for(move: Move) -> Text {
   }
 }
 
-// A cloud's name by itself takes it or drops it, whichever is due.
+// A cloud's name by itself takes it or drops it, whichever is due. `next` is only a word once
+// the day is over.
 pub fn parse(line: Str, phase: Phase) -> Command? {
   lower = line.lower_ascii()
   match lower.words().list() {
+    [] | ["next"] if phase is :over => :next
     [] | ["look"] => :look
     ["help" | "?"] => :help
     ["hint"] => :hint

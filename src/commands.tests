@@ -10,6 +10,12 @@ test parse {
   "call V1", :dropping     => :play(:call(cloud("V1")))
   "?", :picking            => :help
   "", :dropping            => :look
+  "", :over                => :next
+  " NEXT ", :over          => :next
+  "look", :over            => :look
+  "next day", :over        => none
+  "next", :picking         => none
+  "next", :dropping        => none
   "call", :dropping        => none
   "drop F7 F8", :dropping  => none
   "take nothing", :picking => none

@@ -25,8 +25,9 @@ pub type Game {
   gloom: [Int; 3] = [0, 0, 0],
   pub readonly is_over: Bool = false,
 }
-  // The table shows the hand of whoever is to play, so the game only ever waits on your turn.
-  claim @is_over or (@today.sky.over is :you and @today.phase() is not :over)
+  // The table shows the hand of whoever is to play, so the game only ever waits on your turn, or
+  // between two days.
+  claim @is_over or if @today.phase() is :over { @number < @days } else { @today.sky.over is :you }
   claim @number <= @days
   claim @today.weather == weathers.on_day(@number, @seed, @choice)
 
@@ -61,7 +62,7 @@ pub proof fn weather_never_changes_the_deal(seed: u64, number: Days, a: Weather,
 fn leader(number: Days) -> Seat { seats.after(:you, (number - 1) % 3) }
 
 pub fn Game.opening(self) -> List<Text> uses nothing {
-  require not @is_over
+  require not @is_over and @today.phase() is not :over
 
   claim never panics except ["deep recursion"]
 
@@ -90,7 +91,11 @@ pub fn Game.respond(edit self, line: Str) -> List<Text> uses nothing {
   }
 
   // A move is either made or refused by the rules, and nothing is added to the words for that.
-  claim if typed is some(:play(_)) { Game.play returned _ or Day.play failed _ }
+  spec was_between_days = (old @today).phase() is :over
+  claim if typed is some(:play(_)) and not was_between_days {
+    Game.play returned _ or Day.play failed _
+  }
+
   claim every Game.play(_, _) returned lines { result == lines }
   claim every Day.play(_, _) failed reason {
     result == [screen.refusal(reason), screen.question(view.of(old @today))]
@@ -99,44 +104,99 @@ pub fn Game.respond(edit self, line: Str) -> List<Text> uses nothing {
   // A line that is refused, or is only a question, costs you nothing.
   claim match typed {
     some(:play(move)) => (old @today).allows(move) or identical(self, old self)
+    some(:next) => was_between_days and @number == old @number + 1
     some(:quit) => @is_over
     else => identical(self, old self)
   }
 
-  seen = view.of(@today)
-  command = commands.parse(line, seen.phase)
-    else return ["The giants don't follow. Type help for the commands.", screen.question(seen)]
+  // Only `next` changes the weather, and then to the one that was announced.
+  claim @today.weather
+    == if typed is some(:next) { (old self).tomorrows_weather() } else { old @today.weather }
+  claim every Game.begin_day(_) returned lines { result == lines }
 
-  match command {
-    :play(move) => @play(move) catch reason { [screen.refusal(reason), screen.question(seen)] }
-    :look => screen.table_for(seen)
-    :hint => ["The wind whispers: {commands.line_for(rivals.choose(seen))}", screen.question(seen)]
-    :rules => [guide.rules(), screen.question(seen)]
-    :help => [commands.help, screen.question(seen)]
-    :quit => {
-      @is_over = true
-      ["You knock out your pipe and go home."]
+  command = commands.parse(line, @today.phase())
+  if command is some(:quit) {
+    @is_over = true
+    return ["You knock out your pipe and go home."]
+  }
+
+  if @today.phase() is :over {
+    return match command {
+      some(:next) => @begin_day()
+      some(:rules) => [guide.rules()] + @announcement()
+      some(:help) => [commands.help] + @announcement()
+      else => @announcement()
     }
+  }
+
+  seen = view.of(@today)
+  match command {
+    some(:play(move)) => @play(move) catch reason {
+      [screen.refusal(reason), screen.question(seen)]
+    }
+    some(:look) => screen.table_for(seen)
+    some(:hint) => [
+      "The wind whispers: {commands.line_for(rivals.choose(seen))}",
+      screen.question(seen),
+    ]
+    some(:rules) => [guide.rules(), screen.question(seen)]
+    some(:help) => [commands.help, screen.question(seen)]
+    else => ["The giants don't follow. Type help for the commands.", screen.question(seen)]
   }
 }
 
-// Makes the player's move, and plays on until they're asked again or the game ends.
+fn Game.tomorrows_weather(self) -> Weather {
+  require @number < @days
+
+  weathers.on_day(@number + 1, @seed, @choice)
+}
+
+fn Game.announcement(self) -> List<Text> {
+  require @number < @days
+
+  bulletin.tomorrow(@number + 1, @tomorrows_weather())
+}
+
+// Deals the next day, and plays up to your first turn.
+fn Game.begin_day(edit self) -> List<Text> {
+  proved require not @is_over and @today.phase() is :over
+
+  // No day is skipped, and it has the weather that was announced.
+  claim @number == old @number + 1 and @today.weather == (old self).tomorrows_weather()
+  claim identical(self, Game { ..old self, number: @number, today: @today })
+  claim @today.phase() is not :over
+
+  // What you're told is made from your view alone.
+  claim result
+    == dawn(@number, @days)
+      + screen.story(view.of(@today).history)
+      + screen.table_for(view.of(@today))
+
+  var today = deal(@seed, @number + 1, @tomorrows_weather())
+  rivals_play(edit today)
+  @number += 1
+  @today = today
+  dawn(@number, @days) + screen.story(@today.history) + screen.table_for(view.of(@today))
+}
+
+// Makes the player's move, and plays on until they're asked again or the day ends.
 fn Game.play(edit self, move: Move) -> List<Text> {
-  proved require not @is_over
+  proved require not @is_over and @today.phase() is not :over
 
   claim succeeds == (old @today).allows(move)
   claim if fails { identical(self, old self) }
 
-  // No day is skipped, and the totals only change as one closes.
-  claim old @number <= @number <= old @number + 1 and @days == old @days
-  claim if @is_over { old @number == @days and @today.phase() is :over }
-  claim if @number == old @number and not @is_over { @gloom == old @gloom }
+  // No move begins a day. The game ends with its last one, and the totals only change as one
+  // closes.
+  claim @number == old @number and @days == old @days
+  claim @is_over == (@number == @days and @today.phase() is :over)
+  claim if @today.phase() is not :over { @gloom == old @gloom }
 
   // What you're told is made from your view alone. Only a forecast shows more, of a finished day.
   spec from = old @today.history.size
   claim if succeeds {
     seen = view.of(@today)
-    if @number == old @number and not @is_over {
+    if seen.phase is not :over {
       result
         == if seen.phase is :dropping {
           [screen.picked_up(seen.hand, move)] + screen.table_for(seen)
@@ -145,14 +205,11 @@ fn Game.play(edit self, move: Move) -> List<Text> {
         }
     } else {
       last close_day(ended, _) returned closing
+        and ended == @today
         and result
           == screen.story(ended.history[from..])
             + closing
-            + if @is_over {
-              [bulletin.verdict(@gloom)]
-            } else {
-              dawn(@number, @days) + screen.story(seen.history) + screen.table_for(seen)
-            }
+            + if @is_over { [bulletin.verdict(@gloom)] } else { @announcement() }
     }
   }
 
@@ -164,21 +221,11 @@ fn Game.play(edit self, move: Move) -> List<Text> {
 
   rivals_play(edit @today)
   var lines = screen.story(@today.history[told..])
-  if @today.phase() is :over {
-    lines.append(close_day(@today, edit @gloom))
-    if @number == @days {
-      @is_over = true
-      return lines + [bulletin.verdict(@gloom)]
-    }
+  if @today.phase() is not :over { return lines + screen.table_for(view.of(@today)) }
 
-    @number += 1
-    @today = deal(@seed, @number, weathers.on_day(@number, @seed, @choice))
-    lines.append(dawn(@number, @days))
-    rivals_play(edit @today)
-    lines.append(screen.story(@today.history))
-  }
-
-  lines + screen.table_for(view.of(@today))
+  lines.append(close_day(@today, edit @gloom))
+  @is_over = @number == @days
+  lines + if @is_over { [bulletin.verdict(@gloom)] } else { @announcement() }
 }
 
 fn rivals_play(edit today: Day) {

@@ -4,12 +4,77 @@ import ./tracking
 fn play_out(edit game: Game) -> List<Text> {
   var lines = game.opening()
   while not game.is_over {
+    if game.today.phase() is :over { lines.append(game.respond("next")) }
     expect game.today.sky.over == :you
     hint = game.respond("hint")[0]
     lines.append(game.respond(hint.trim_prefix("The wind whispers: ")))
   }
 
   lines
+}
+
+// The hint's move, or `next` between two days.
+fn best_line(game: Game) -> Text {
+  if game.today.phase() is :over { return "next" }
+  commands.line_for(rivals.choose(view.of(game.today)))
+}
+
+// A game that waits after its first forecast.
+fn after_day_one() -> Game {
+  var game = Game.new(13, 3)
+  while game.today.phase() is not :over { _ = game.respond(best_line(game)) }
+  game
+}
+
+test "between two days, any other line only gets the two lines again" {
+  var game = after_day_one()
+  before = copy game
+  two_lines: List<Text> = [
+    "Tomorrow: gale (a set needs five clouds or more).",
+    "Type next to begin day 2.",
+  ]
+  expect game.respond("rules") == [guide.rules()] + two_lines
+  expect game.respond(each("help", "?")) == [commands.help] + two_lines
+  line = each("look", "hint", "draw", "take A2", "drop A3", "call A3", "A3", "next day", "puff")
+  expect game.respond(line) == two_lines
+  expect game == before
+}
+
+test "next or an empty line begins the day, from the blank line before its heading" {
+  var game = after_day_one()
+  lines = game.respond(each("next", " NEXT", "", "  "))
+  expect lines[..2] == ["", "=== Day 2 of 3. Grom leads. ==="]
+  expect lines.has("  Weather  gale (a set needs five clouds or more)")
+}
+
+test "each day is played and scored under the weather that was announced" (seed: u64) {
+  choice = each(none, Choice.read("calm,downpour,calm"), Choice.read("calm,fog,gale"))
+  var game = Game.new(seed, 4, choice), announced = "calm (the usual rules)", waits = 0
+  lines = play_out(edit game)
+  for at, line in lines {
+    if line.strip_prefix("Tomorrow: ") is some(rest) {
+      announced = rest.trim_suffix(".")
+      waits += 1
+      expect lines[at - 1].starts_with("Total gloom")
+      expect lines[at + 1] == "Type next to begin day {waits + 1}."
+    }
+
+    weather = announced.cut(' ').0
+    match line.words().list() {
+      ["Hour", ..] if weather == "calm" => expect not lines[at + 1].contains("Weather")
+      ["Hour", ..] => expect lines[at + 1] == "  Weather  {announced}"
+      ["Front" | "Bank", ..] => {
+        expect line.words().count() - 1 >= if weather == "gale" { 5 } else { 4 }
+        expect weather != "fog" or line.starts_with("  Bank")
+      }
+      ["///", name, ..] => expect name[1..] == if weather == "downpour" { "12" } else { "14" }
+      ["Gloom", _, "loose", "+", rain, "rain", ..] if weather == "downpour" =>
+        expect rain.to_int() is some(gloom) and gloom % 4 == 0
+      else => {}
+    }
+  }
+
+  expect waits == 3
 }
 
 test "the totals are the sums of the days' forecasts, and the lead passes on" (seed: u64) {
@@ -37,8 +102,19 @@ test "a refused line, or a question, changes nothing" {
   if has_drawn { _ = game.respond("draw") }
   before = copy game
   out_of_order = if has_drawn { "draw" } else { "drop A2" }
-  line =
-    each(out_of_order, "take A2", "drop F14", "call A2", "F14", "puff", "", "help", "hint", "rules")
+  line = each(
+    out_of_order,
+    "take A2",
+    "drop F14",
+    "call A2",
+    "F14",
+    "puff",
+    "",
+    "help",
+    "hint",
+    "rules",
+    "next",
+  )
   expect game.respond(line).last() == screen.question(view.of(game.today))
   expect game == before
 }
@@ -56,9 +132,7 @@ test "a day has the same deal in every weather" (seed: u64, number: Days, weathe
 
 test "a day's deal doesn't depend on how the day before was played" (seed: u64) {
   var game = Game.new(seed, 2)
-  while game.number == 1 {
-    _ = game.respond(commands.line_for(rivals.choose(view.of(game.today))))
-  }
+  while game.number == 1 { _ = game.respond(best_line(game)) }
 
   // Grom leads the second day, so you haven't touched your hand yet.
   expect game.today.hand(:you) == deal(seed, 2, :calm).hand(:you)
@@ -72,7 +146,7 @@ test "a rival does hold each cloud that the table says it does" (seed: u64) {
       expect known.all(cloud => known.count(one => one == cloud) <= hand.count(one => one == cloud))
     }
 
-    _ = game.respond(commands.line_for(rivals.choose(view.of(game.today))))
+    _ = game.respond(best_line(game))
   }
 }
 
@@ -104,6 +178,7 @@ test "no line of a game is wider than 80 columns, however you play" (seed: u64) 
       "hint",
       "help",
       "rules",
+      "next",
       "puff",
     ]
     printed.append(game.respond(lines[rng.below(lines.size)]))

@@ -221,3 +221,83 @@ test "in a downpour, the table of drops stops at 12" with scenarios {
       """)
   })
 }
+
+test "the game waits after a forecast, and quit leaves from there" with scenarios {
+  with_tool(() => {
+    day_one = "draw, drop M10, draw, drop A5, draw, drop H6, draw, call S7"
+    two_lines = "Tomorrow: gale (a set needs five clouds or more).\nType next to begin day 2.\n"
+    expect transcript(13, "{day_one}, look, hint, draw, next day").ends_with(
+      "\nTotal gloom: you -3, Grom 0, Hulda 0.\n{two_lines.repeat(5)}You knock out your pipe and go home.\n"
+    )
+  })
+}
+
+test "the end of the input leaves from there too" with scenarios {
+  with_tool(() => {
+    typed = "draw\ndrop A10\ndraw\ndrop M3\ntake M6\ndrop C2\ntake C5\ndrop F2\ndraw\ndrop F8\n"
+    run = run_command("--seed 2 --days 2", input: typed)
+    expect run.exit_code == 0 and run.stdout.ends_with("""
+      Total gloom: Grom -5, you 12, Hulda 39.
+      Tomorrow: fog (no fronts, only banks).
+      Type next to begin day 2.
+      You knock out your pipe and go home.
+
+      """)
+  })
+}
+
+test "the largest seed has a tomorrow" with scenarios {
+  with_tool(() => {
+    early = "draw, drop V11, take V9, drop A12, draw, drop S12, draw, drop H7"
+    late = "take H10, drop V9, draw, drop M7, draw, drop M5"
+    expect transcript(u64.max_value(), "{early}, {late}").contains("""
+      Total gloom: Hulda -5, Grom 23, you 26.
+      Tomorrow: downpour (clouds burst past 12, and a soaking costs 4).
+      Type next to begin day 2.
+      """)
+  })
+}
+
+test "calm days play as they always did, with a wait after all but the last" with scenarios {
+  with_tool(() => {
+    days = [
+      "draw, drop A12, take V7, drop F2, draw, drop B2, draw, drop H5, draw, drop A5, NEXT",
+      "take H12, drop C11, draw, drop M11, take S4, drop B6, draw, drop F6, ",
+      "take V12, drop C7, draw, drop F9, draw, drop A3, draw, call H3",
+    ]
+    printed = transcript(7, days.join(", "), "--weather calm")
+    expect not printed.contains("  Weather") and printed.count("Tomorrow") == 2
+    expect printed.contains("""
+      Total gloom: you 2, Hulda 8, Grom 13.
+      Tomorrow: calm (the usual rules).
+      Type next to begin day 2.
+
+      === Day 2 of 3. Grom leads. ===
+      Grom draws from the pouch and drops H10.
+      """)
+    expect printed.contains("""
+      Total gloom: you 2, Hulda 19, Grom 61.
+      Tomorrow: calm (the usual rules).
+      Type next to begin day 3.
+
+      === Day 3 of 3. Hulda leads. ===
+      Hulda draws from the pouch and drops V11.
+      """)
+    expect printed.ends_with("""
+      Total gloom: you 19, Hulda 21, Grom 61.
+      You win! The valley will speak well of your weather for years.
+
+      """)
+  })
+}
+
+test "during a day, the giants don't follow next, though help lists it" with scenarios {
+  with_tool(() => {
+    printed = transcript(827, "next, help", "--weather gale")
+    expect printed.contains("""
+      The giants don't follow. Type help for the commands.
+      Nothing to take, so type draw.
+      """)
+    expect printed.contains("\n  next  ")
+  })
+}

@@ -2,11 +2,13 @@
 # Plays the built program to the end, without looking at the cards.
 set -eu
 
-# Draws, and then tries to drop every cloud that there is. One of them is in the hand.
+# Draws, and then tries to drop every cloud that there is. One of them is in the hand. If the day
+# has ended, `next` first begins another.
 turns() {
   awk -v turns="$1" 'BEGIN {
     split("A B C F H M S V", kinds)
     for (turn = 0; turn < turns; turn++) {
+      print "next"
       print "draw"
       for (height = 14; height >= 1; height--)
         for (kind = 1; kind <= 8; kind++) print "drop " kinds[kind] height
@@ -19,6 +21,11 @@ turns $((100 * 11)) > moves
 "$PROGRAM" --seed 5 --days 100 < moves > first
 test "$(grep -c 'THE FORECAST$' first)" = 100
 tail -n 1 first | grep -q ' wins'
+
+# After the first, the days take the other three weathers in turn.
+for weather in gale fog downpour; do
+  test "$(grep -A 1 '^Total gloom' first | grep -c "^Tomorrow: $weather ")" = 33
+done
 
 # No line passes 80 columns, and no rival lets go the cloud that it has just taken.
 test "$(grep -c '.\{81\}' first)" = 0
