@@ -40,6 +40,11 @@ test "between two days, any other line only gets the two lines again" {
   expect game == before
 }
 
+test "the rules, their prompt and the line that you type on fit a screen of 24 lines" {
+  var game = if each(false, true) { after_day_one() } else { Game.new(1, 3) }
+  expect game.respond("rules").join("\n").lines().size + 1 <= 24
+}
+
 test "next or an empty line begins the day, from the blank line before its heading" {
   var game = after_day_one()
   lines = game.respond(each("next", " NEXT", "", "  "))

@@ -4,8 +4,9 @@ import ./day
 import ./forecast
 import ./weathers { Weather }
 
-// Both texts give the usual rules.
 const calm = Weather.calm
+const gale = Weather.gale
+const downpour = Weather.downpour
 
 pub fn welcome() -> Text {
   """
@@ -24,8 +25,7 @@ pub fn rules() -> Text {
               You hold {day.hand_size}. A cloud weighs as much as it is high.
     SETS      A front is {calm.smallest_set} or more heights in a row, of any kinds.
               A bank is {calm.smallest_set} or more of one kind, at any heights.
-              No cloud is in two sets. Your hand is always arranged for you, so as
-              to leave the least loose weight.
+              No cloud is in two sets. Hands are arranged to leave the least loose.
     A TURN    Draw from the pouch or take any cloud in the sky, and then drop one.
     THE SKY   After every turn, each dropped cloud drifts one seat and thickens by
               one: your F7 is F8 for Grom, F9 for Hulda, and F10 back at you.
@@ -36,6 +36,9 @@ pub fn rules() -> Text {
     GLOOM     Your loose weight, and {calm.per_soaking} for each soaking. A caller takes off {-forecast.right_call}, but
               adds {forecast.wrong_call} instead if a rival ends with less loose weight.
               The least gloom after the last day wins.
+    WEATHER   Those are the rules when it's calm. In a gale, a set needs {gale.smallest_set} or more.
+              In fog, there are no fronts, only banks.
+              In a downpour, clouds burst past {downpour.ceiling}, and a soaking costs {downpour.per_soaking}.
     RIVALS    They see what you take and drop, and never your hand. Hulda hates to
               feed you. Grom likes to see you wet.
     """
