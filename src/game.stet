@@ -112,6 +112,7 @@ pub fn Game.respond(edit self, line: Str) -> List<Text> uses nothing {
   // Only `next` changes the weather, and then to the one that was announced.
   claim @today.weather
     == if typed is some(:next) { (old self).tomorrows_weather() } else { old @today.weather }
+  claim if typed is some(:next) { Game.begin_day returned _ }
   claim every Game.begin_day(_) returned lines { result == lines }
 
   command = commands.parse(line, @today.phase())
@@ -153,6 +154,9 @@ fn Game.tomorrows_weather(self) -> Weather {
 
 fn Game.announcement(self) -> List<Text> {
   require @number < @days
+
+  // It names the weather that a Game's own claim will hold the next day to.
+  claim result == bulletin.tomorrow(@number + 1, weathers.on_day(@number + 1, @seed, @choice))
 
   bulletin.tomorrow(@number + 1, @tomorrows_weather())
 }
