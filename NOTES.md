@@ -61,12 +61,14 @@ The game's `rules` command gives the deck and the scoring. Besides those:
 - Whatever depends on sets or rain follows the day's weather: how hands are arranged, who may call,
   whether a call was right, the table of drops, "(due to soak you)" and the forecast.
 - The rivals and the hints neither collect nor defend against sets that the weather rules out, and
-  they reckon with its rain.
+  they reckon with its rain. In a gale they collect one set, since nine clouds have no room for two.
+  In a downpour they pay twice as much to dodge a soaking, or to aim one at another giant.
 - Day 1 is calm. For a later day, add the seed and the day's number, and divide by 3. A remainder of
   0 is gale, 1 is fog, and 2 is downpour.
 - `--weather` chooses instead, by names in any case with commas between. Day 1 gets the first, and
   the list starts again when it runs out. Names may repeat, and spare ones go unused. An empty or
   unknown name, even a spare one, is refused with exit code 2 and a message that lists the four.
+- If `--weather` is given twice, only the last counts, as with the other options.
 - Unless the day is calm, the row straight under each "Hour" heading gives the weather and its note.
 - The game waits after every forecast but the last, with two lines that give tomorrow's weather, even
   a calm one, and ask for `next`. An empty line begins the day too, and `quit` leaves. `rules` and

@@ -6,11 +6,22 @@ on with the turn and thickens: your F7 is F8 for Grom, F9 for Hulda, and F10 whe
 you. If nobody takes it, it bursts in the end and soaks someone. Each day closes with a forecast, in
 which loose weight and soakings count as gloom. The least gloom after three days wins.
 
+Every day has its own weather. The first is calm, and after each forecast but the last the game
+announces tomorrow's, and waits for you.
+
+| Weather | What changes |
+|-|-|
+| calm | nothing: these are the usual rules |
+| gale | a set needs five clouds or more |
+| fog | no fronts, only banks |
+| downpour | clouds burst past 12 and not 14, and a soaking costs 4 and not 2 |
+
 ## Playing
 
     stet build
     tmp/main                      # a new game
     tmp/main --seed 11 --days 1   # one day, with a deal that you can repeat
+    tmp/main --weather fog,gale   # choose the days' weathers: fog, gale, fog
 
 Type one command on each line.
 
@@ -20,6 +31,7 @@ Type one command on each line.
 | `take F7` or `F7` | takes a cloud from the sky |
 | `drop F7` or `F7` | lets a cloud go, which ends your turn |
 | `call F7` | drops it and calls the forecast: from hour 4, with a loose weight of 3 or less |
+| `next` or an empty line | begins the next day, after a forecast |
 | `look`, `hint`, `rules`, `help`, `quit` | `rules` has all the rules, on one screen |
 
 Your hand is arranged for you, and before each drop or call you're shown where each cloud would go,
@@ -40,36 +52,47 @@ if nobody takes it and no rival calls:
     Which cloud will you drop?
 
 ## What's proved
-These hold for every deal and every way to play.
+These hold for every deal, every weather and every way to play.
+
+**The weather**
+- A day keeps one weather from its deal to its forecast, and all three giants' sets, calls, rain and
+  scores go by it.
+- It's the one that `--weather` gives that day, with the list starting again as it runs out.
+  Otherwise day 1 is calm, and a later day goes by the seed plus its number, divided by 3: a
+  remainder of 0 is gale, 1 is fog, and 2 is downpour. Reading the list is only tested.
+- The weather that's announced after a forecast is the next day's. Only `next` or an empty line
+  begins that day. Putting the weather into words, there and under each hour, is only tested.
+- A seed and a day's number give the same hands and pouch in all four weathers.
 
 **The clouds**
 - A deal holds each of the pouch's 96 clouds once. A move changes only the mover's hand, and only by
   the cloud picked up or dropped. The number of clouds in the pouch, the hands, the sky and the
   puddles never changes.
 - At the end of each turn, and at no other time, the sky moves one seat. Each cloud in it keeps its
-  kind and grows by exactly one, except that a 14 rains on the giant who plays next. Nothing else
-  rains. A take removes only the cloud taken.
+  kind and grows by exactly one, except that one that would pass 14, or 12 in a downpour, rains on
+  the giant who plays next. Nothing else rains. A take removes only the cloud taken.
 
 **The moves**
 - A move is accepted exactly when the rules allow it, and they're the same for all three giants. A
   call needs hour 4 or later, no earlier call, and a loose weight of 3 or less after its drop.
-- A refused move changes nothing, and nor does any other line but `quit` and an accepted move.
+- A refused move changes nothing, and nor does any other line but `quit`, an accepted move and one
+  that begins the next day.
 - A day has 30 turns, or ends two turns after a call, so none has fewer than 12 or more than 32. The
   pouch has a cloud for each.
 - A rival never chooses a forbidden move. Before it calls, it weighs its hand by the rules, and just
   drops a cloud if its own guess was too low. The rivals never play your turn, and the game only
-  waits on yours.
+  waits on yours, or between two days.
 - A rival that takes a cloud from the sky doesn't let it or its equal go in that turn, by a drop or
   a call. Nor would you, if you chose as they do. That a hint gives their choice is only tested.
 - No turn, hint or forecast can hang the game. Nor can one crash it, unless it runs out of stack or
   memory, or a total overflows, which would take more days than anyone could play.
 
 **The scores**
-- A bank is four or more of one kind, and a front is four or more heights in a row. In a scored
-  hand, every card is either in exactly one of those or loose, and no other choice of sets leaves
-  less loose weight.
-- A soaking costs 2. A call costs the caller 10 if either rival has less loose weight, and otherwise
-  takes off 5. Rain has no say in that, and nobody else gains or loses by it.
+- A bank is four or more of one kind, and a front is four or more heights in a row. In a gale both
+  need five, and fog has no fronts. In a scored hand, every card is either in exactly one of those
+  or loose, and no other choice of sets leaves less loose weight.
+- A soaking costs 2, or 4 in a downpour. A call costs the caller 10 if either rival has less loose
+  weight, and otherwise takes off 5. Rain has no say in that, and nobody else gains or loses by it.
 - Closing a day adds each giant's loose weight, rain and call to their total. The winners are those
   with the least gloom.
 
@@ -78,8 +101,8 @@ These hold for every deal and every way to play.
   refusal lets the pouch or another hand into it, except for a cloud that they draw themselves. The
   record of a draw says only who drew.
 - Each move that a rival makes is chosen from its own view alone.
-- The game's replies to you, hints included, are made from your view, the day's number and the
-  totals alone. Only a forecast shows more, and only of a day that's over.
+- The game's replies to you, hints included, are made from your view, the day's number, the
+  totals and tomorrow's weather alone. Only a forecast shows more, and only of a day that's over.
 
 **The screen**
 - No line of the Sky row is wider than 80 columns. Choosing where its lines break loses, repeats and
@@ -98,7 +121,9 @@ These hold for every deal and every way to play.
 - What the table foretells: what each drop or call leaves, how its cloud will reach each rival, whom
   it will soak, when it's your last turn and when you could call. Those are compared with what the
   day then does.
-- What a rival is said to hold, and how the rivals track, defend and choose among the allowed moves.
+- What a rival is said to hold, and how the rivals track, defend and choose among the allowed moves,
+  which includes how they and the hints play for the weather.
+- That the two lines between days are repeated for any other line, and that `rules` fits 24 lines.
 - That a seed repeats its deals however you play, and that each day is added to the totals once.
   That the shuffle is even rests on Stet's library.
 
