@@ -70,7 +70,8 @@ The game's `rules` command gives the deck and the scoring. Besides those:
   unknown name, even a spare one, is refused with exit code 2 and a message that lists the four.
 - If `--weather` is given twice, only the last counts, as with the other options.
 - Unless the day is calm, the row straight under each "Hour" heading gives the weather and its note.
-- The game waits after every forecast but the last, with two lines that give tomorrow's weather, even
-  a calm one, and ask for `next`. An empty line begins the day too, and `quit` leaves. `rules` and
-  `help` print their text and the two lines. Any other line prints just those, and changes nothing.
+- The game waits after every forecast but the last, with two lines that give tomorrow's weather,
+  even a calm one, and ask for `next`. An empty line begins the day too, and `quit` leaves. `rules`
+  and `help` print their text and the two lines. Any other line prints just those, and changes
+  nothing.
 - `rules` fits a screen of 24 lines with its prompt, and `--help` fits 80 columns.

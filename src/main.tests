@@ -226,9 +226,9 @@ test "the game waits after a forecast, and quit leaves from there" with scenario
   with_tool(() => {
     day_one = "draw, drop M10, draw, drop A5, draw, drop H6, draw, call S7"
     two_lines = "Tomorrow: gale (a set needs five clouds or more).\nType next to begin day 2.\n"
-    expect transcript(13, "{day_one}, look, hint, draw, next day").ends_with(
-      "\nTotal gloom: you -3, Grom 0, Hulda 0.\n{two_lines.repeat(5)}You knock out your pipe and go home.\n"
-    )
+    farewell = "You knock out your pipe and go home.\n"
+    expect transcript(13, "{day_one}, look, hint, draw, next day")
+      .ends_with("\nTotal gloom: you -3, Grom 0, Hulda 0.\n{two_lines.repeat(5)}{farewell}")
   })
 }
 

@@ -199,6 +199,7 @@ fn lightest(hand: [Cloud], free: Picks, possible: [Picks], weather: Weather) -> 
   fitting = possible.filter(set => (set & ~free) == 0)
   var best = Arrangement { sets: [], loose: free }
   for at, set in fitting {
+    // The best so far can be laid down, and nothing that starts with an earlier set is lighter.
     invariant can_lay(hand, free, best.sets, weather) and best.loose == left_over(free, best.sets)
     invariant weight(hand, best.loose) <= weight(hand, free)
     invariant every other: List<Picks> {
