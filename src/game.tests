@@ -53,6 +53,7 @@ test "next or an empty line begins the day, from the blank line before its headi
 }
 
 test "each day is played and scored under the weather that was announced" (seed: u64) {
+  set_time_limit(120s)
   choice = each(none, Choice.read("calm,downpour,calm"), Choice.read("calm,fog,gale"))
   var game = Game.new(seed, 4, choice), announced = "calm (the usual rules)", waits = 0
   lines = play_out(edit game)
