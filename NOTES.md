@@ -1,7 +1,11 @@
 # Notes
 
 ## Open questions about the spec
-None.
+- **Should `undo` take back a move that has shown you a hidden cloud?** It was asked for as taking
+  back "my last move", but that clashes with rule 8. Undoing a draw would leave you knowing the top
+  of the pouch. Undoing a drop would put the clouds that your rivals then dropped back in their
+  hands or in the pouch, after you'd seen them. Rule 8 is kept, so `undo` refuses just those moves:
+  every draw, and nearly every drop. To have them taken back too, rule 8 needs an exception.
 
 ## Rules that must always hold
 1. In every weather, a drifting cloud moves one seat and thickens by exactly one step each turn,
@@ -11,7 +15,7 @@ None.
 4. No cloud is lost or made up: each one is in the pouch, in a hand or in the sky, or has rained.
 5. My rivals play by my rules, and never see my hand or the pouch.
 6. A line that the game refuses costs me nothing.
-7. Every day ends, however anyone plays.
+7. Every day ends, however anyone plays. A move that's taken back doesn't count as played.
 8. Nothing that's printed during a day shows me the pouch, or a cloud that a rival was dealt or drew
    and still holds. The forecast then shows every hand.
 9. No rival, and no player who follows the hints, takes a cloud from the sky and lets it go in the
@@ -22,6 +26,9 @@ None.
     for it.
 12. Weather never changes the deal: a seed and a day's number give the same hands and pouch in all
     four.
+13. After an undo, the game goes on exactly as if the move had never been made. The rivals remember
+    nothing of it.
+14. An undo that's refused changes nothing.
 
 ## Other rules that a player would notice
 The game's `rules` command gives the deck and the scoring. Besides those:
@@ -75,3 +82,14 @@ The game's `rules` command gives the deck and the scoring. Besides those:
   and `help` print their text and the two lines. Any other line prints just those, and changes
   nothing.
 - `rules` fits a screen of 24 lines with its prompt, and `--help` fits 80 columns.
+- `undo` takes back your last move, and no earlier one. It prints "Taken back:" and the move as a
+  hint would name it, and then the table as `look` would have before that move. It costs no gloom,
+  and has no limit. Lines that aren't moves, or are refused, don't get in its way.
+- A take can always be taken back, and a draw never. A drop can, along with the rivals' turns after
+  it, only if each rival then dropped a cloud that the table had listed as "took and holds".
+- A scored day is final, so a call, or a drop that ends the day, can't be taken back. Between days,
+  `undo` is like any other line.
+- Whenever `undo` is refused during a day, it prints "There's no move that you can take back." and
+  asks the same question again.
+- `undo` has no short form, and the giants don't follow it with more words after it. `help` lists
+  it, and the welcome and `rules` don't.
