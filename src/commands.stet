@@ -2,13 +2,14 @@
 import ./clouds
 import ./day { Move, Phase }
 
-pub type Command = play(Move) | look | hint | next | rules | help | quit
+pub type Command = play(Move) | undo | look | hint | next | rules | help | quit
 
 pub const help = """
     draw      take the top cloud of the pouch (or just d)
     take F7   take a cloud from the sky (or just F7)
     drop F7   let a cloud go, which ends your turn (or just F7)
     call F7   drop it, and call the forecast
+    undo      take back your last move, unless you've seen a new cloud since
     look      show the table again
     hint      ask what an old giant would do
     next      begin the next day, after a forecast (or just an empty line)
@@ -34,6 +35,7 @@ pub fn parse(line: Str, phase: Phase) -> Command? {
     [] | ["next"] if phase is :over => :next
     [] | ["look"] => :look
     ["help" | "?"] => :help
+    ["undo"] => :undo
     ["hint"] => :hint
     ["rules"] => :rules
     ["quit"] => :quit

@@ -16,6 +16,9 @@ test parse {
   "next day", :over        => none
   "next", :picking         => none
   "next", :dropping        => none
+  " Undo ", :dropping      => :undo
+  "u", :dropping           => none
+  "undo V13", :dropping    => none
   "call", :dropping        => none
   "drop F7 F8", :dropping  => none
   "take nothing", :picking => none

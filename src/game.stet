@@ -16,12 +16,16 @@ import ./weathers { Choice, Weather }
 
 pub type Days = Int where it >= 1, "must be at least 1"
 
+// A move of yours that can be taken back, and the day as it stood before it.
+type Slip { move: Move, earlier: Day }
+
 pub type Game {
   seed: u64,
   days: Days,
   choice: Choice?,
   number: Days = 1,  // Which day this is.
   today: Day,
+  slip: Slip? = none,
   gloom: [Int; 3] = [0, 0, 0],
   pub readonly is_over: Bool = false,
 }
@@ -135,6 +139,7 @@ pub fn Game.respond(edit self, line: Str) -> List<Text> uses nothing {
     some(:play(move)) => @play(move) catch reason {
       [screen.refusal(reason), screen.question(seen)]
     }
+    some(:undo) => @undo()
     some(:look) => screen.table_for(seen)
     some(:hint) => [
       "The wind whispers: {commands.line_for(rivals.choose(seen))}",
@@ -217,8 +222,10 @@ fn Game.play(edit self, move: Move) -> List<Text> {
     }
   }
 
+  earlier = @today
   told = @today.history.size
   @today.play(move)
+  @slip = if move is :grab(_) { Slip { move, earlier } } else { none }
   if @today.phase() is :dropping {
     return [screen.picked_up(@today.hand(:you), move)] + screen.table_for(view.of(@today))
   }
@@ -230,6 +237,16 @@ fn Game.play(edit self, move: Move) -> List<Text> {
   lines.append(close_day(@today, edit @gloom))
   @is_over = @number == @days
   lines + if @is_over { [bulletin.verdict(@gloom)] } else { @announcement() }
+}
+
+fn Game.undo(edit self) -> List<Text> {
+  proved require not @is_over and @today.phase() is not :over
+
+  slip = @slip.take()
+    else return ["There's no move that you can take back.", screen.question(view.of(@today))]
+
+  @today = slip.earlier
+  ["Taken back: {commands.line_for(slip.move)}."] + screen.table_for(view.of(@today))
 }
 
 fn rivals_play(edit today: Day) {

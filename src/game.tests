@@ -35,7 +35,8 @@ test "between two days, any other line only gets the two lines again" {
   ]
   expect game.respond("rules") == [guide.rules()] + two_lines
   expect game.respond(each("help", "?")) == [commands.help] + two_lines
-  line = each("look", "hint", "draw", "take A2", "drop A3", "call A3", "A3", "next day", "puff")
+  line =
+    each("look", "hint", "undo", "draw", "take A2", "drop A3", "call A3", "A3", "next day", "puff")
   expect game.respond(line) == two_lines
   expect game == before
 }
@@ -120,6 +121,7 @@ test "a refused line, or a question, changes nothing" {
     "hint",
     "rules",
     "next",
+    "undo",
   )
   expect game.respond(line).last() == screen.question(view.of(game.today))
   expect game == before
@@ -185,6 +187,7 @@ test "no line of a game is wider than 80 columns, however you play" (seed: u64) 
       "help",
       "rules",
       "next",
+      "undo",
       "puff",
     ]
     printed.append(game.respond(lines[rng.below(lines.size)]))

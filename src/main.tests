@@ -301,3 +301,135 @@ test "during a day, the giants don't follow next, though help lists it" with sce
     expect printed.contains("\n  next  ")
   })
 }
+
+const no_move = "There's no move that you can take back."
+
+test "before your first move, there's nothing to take back" with scenarios {
+  with_tool(() => {
+    expect transcript(7, "undo, draw").contains("""
+      Nothing to take, so type draw.
+      {no_move}
+      Nothing to take, so type draw.
+      You draw M10.
+      """)
+  })
+}
+
+test "undo takes back a take, and goes no further" with scenarios {
+  with_tool(() => {
+    expect transcript(7, "draw, drop A12, take V7, undo, undo, take V13").contains("""
+      Which cloud will you drop?
+      Taken back: take V7.
+
+      Hour 2 of 10
+        Hulda    took and holds A14
+        Sky      V7  V13
+        Loose    B2 F2 V2 V3 A5 M7 B9 V9 M10  (weight 49)
+        By kind  A5 | B2 B9 | F2 | M7 M10 | V2 V3 V9
+      Draw, or take a cloud from the sky?
+      {no_move}
+      Draw, or take a cloud from the sky?
+      You take V13.
+        Bank     V2 V3 V9 V13
+      """)
+  })
+}
+
+test "lines that aren't moves don't get in undo's way, and help lists it" with scenarios {
+  with_tool(() => {
+    printed = transcript(11, "draw, drop B9, v13, help, rules, look, hint, drop S1, undo V13, UNDO")
+    expect printed.contains("\n  undo  ") and printed.contains("""
+      You aren't holding S1.
+      Which cloud will you drop?
+      The giants don't follow. Type help for the commands.
+      Which cloud will you drop?
+      Taken back: take V13.
+
+      Hour 2 of 10
+        Grom     took and holds B10
+        Sky      C12 (due to soak you)  V13
+      """)
+  })
+}
+
+// The transcript without each take that was taken back, its undo and the table that was shown
+// again.
+fn without_slips(printed: Str) -> Text {
+  var kept = List<Str>(), is_showing_again = false
+  for line in printed.lines() {
+    if line.starts_with("Taken back: ") {
+      kept.truncate(kept.find_last_where(one => one.starts_with("You take ")) else panic("no take"))
+      is_showing_again = true
+    }
+
+    if not is_showing_again { kept.push(line) }
+    if line.starts_with("Draw, or take") { is_showing_again = false }
+  }
+
+  "{kept.join("\n")}\n"
+}
+
+test "undo may be used twice in a turn, and leaves no trace" with scenarios {
+  with_tool(() => {
+    printed = transcript(11, "draw, drop B9, take C12, undo, take V13, undo, draw, drop V7")
+    expect printed.contains("\nTaken back: take C12.\n")
+    expect printed.contains("\nTaken back: take V13.\n")
+    expect without_slips(printed) == transcript(11, "draw, drop B9, draw, drop V7")
+  })
+}
+
+test "undo names the move as a hint would, and shows the weather again" with scenarios {
+  with_tool(() => {
+    early = "draw, drop S10, take C11, drop A12"
+    printed = transcript(3, "{early}, V9, undo, F9", "--weather fog")
+    expect printed.contains("""
+      Taken back: take V9.
+
+      Hour 3 of 10
+        Weather  fog (no fronts, only banks)
+      """)
+    expect without_slips(printed) == transcript(3, "{early}, F9", "--weather fog")
+  })
+}
+
+test "undo puts back one of two equal clouds, works on a last turn and is free" with scenarios {
+  with_tool(() => {
+    options = "--weather downpour --days 1"
+    early = "draw, drop C9, draw, drop M11, take S4, drop H7"
+    late = "take H10, undo, draw, drop A1, take F7, undo, take V8, drop F5"
+    printed = transcript(21, "{early}, {late}", options)
+    expect printed.contains("""
+      Taken back: take H10.
+
+      Hour 4 of 10
+        Weather  downpour (clouds burst past 12, and a soaking costs 4)
+        Sky      F4 (due to soak you)  H10 (due to soak you)  H10 (due to soak you)
+      """)
+    expect printed.contains("\nTaken back: take F7.\n\nHour 5: your last turn\n")
+    expect printed.contains("\nTotal gloom: Grom 11, you 13, Hulda 13.\n")
+    expect without_slips(printed)
+      == transcript(21, "{early}, draw, drop A1, take V8, drop F5", options)
+  })
+}
+
+test "a scored day is final, even once the next has begun" with scenarios {
+  with_tool(() => {
+    early = "draw, drop A11, take C13, drop M8, draw, drop M4"
+    late = "take M14, drop M2, take M10, drop F2, draw, call V1"
+    printed = transcript(4, "{early}, {late}, undo, next, undo", "--days 2")
+    two_lines = "Tomorrow: gale (a set needs five clouds or more).\nType next to begin day 2.\n"
+    expect printed.contains("you -5, Grom 6, Hulda 28.\n{two_lines.repeat(2)}\n=== Day 2 of 2. ")
+    expect printed.contains("""
+      Draw, or take a cloud from the sky?
+      {no_move}
+      Draw, or take a cloud from the sky?
+      """)
+  })
+}
+
+test "a draw can't be taken back, since it has shown you the top of the pouch" with scenarios {
+  with_tool(() => {
+    printed = transcript(7, each("draw, undo", "draw, drop A12, take V7, undo, draw, undo"))
+    expect printed.contains("\nWhich cloud will you drop?\n{no_move}\nWhich cloud will you drop?\n")
+  })
+}
