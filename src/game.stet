@@ -11,6 +11,7 @@ import ./guide
 import ./rivals
 import ./screen
 import ./seats { Seat }
+import ./tracking
 import ./view
 import ./weathers { Choice, Weather }
 
@@ -225,12 +226,18 @@ fn Game.play(edit self, move: Move) -> List<Text> {
   earlier = @today
   told = @today.history.size
   @today.play(move)
-  @slip = if move is :grab(_) { Slip { move, earlier } } else { none }
+  rivals_play(edit @today)
+
+  // A scored day is final. And a cloud that you've seen never goes back into hiding, since you'd
+  // then know some of the pouch or of a rival's hand.
+  is_final =
+    @today.phase() is :over or tracking.shows_new_cloud(@today.history[told..], earlier.history)
+  @slip = if is_final { none } else { Slip { move, earlier } }
+
   if @today.phase() is :dropping {
     return [screen.picked_up(@today.hand(:you), move)] + screen.table_for(view.of(@today))
   }
 
-  rivals_play(edit @today)
   var lines = screen.story(@today.history[told..])
   if @today.phase() is not :over { return lines + screen.table_for(view.of(@today)) }
 

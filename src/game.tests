@@ -1,5 +1,3 @@
-import ./tracking
-
 // Follows every hint, and returns all that's printed.
 fn play_out(edit game: Game) -> List<Text> {
   var lines = game.opening()
@@ -194,4 +192,62 @@ test "no line of a game is wider than 80 columns, however you play" (seed: u64) 
   }
 
   for line in printed.join("\n").lines() { expect line.size <= 80 and not line.ends_with(" ") }
+}
+
+// Each cloud that these lines say a rival took and holds, as in "Grom A3".
+fn said_to_be_held(lines: [Text]) -> List<Text> {
+  var held = List<Text>()
+  for line in lines {
+    words = line.words().list()
+    if words is [rival, "took", "and", "holds", ..] {
+      for name in words[4..] { held.push("{rival} {name}") }
+    }
+  }
+
+  held
+}
+
+// Goes by the printed words alone, as a player would.
+fn ends_day_or_shows_secret(reply: [Text], held: [Text]) -> Bool {
+  reply.any(line => match line.trim_suffix(".").words().list() {
+    ["You", "draw", _] | ["Total", "gloom:", ..] => true
+    [rival, _, _, _, _, "and", "drops", name] => not held.has("{rival} {name}")
+    [rival, _, _, _, _, _, "and", "drops", name] => not held.has("{rival} {name}")
+    else => false
+  })
+}
+
+// Follows the hints, and tries undo after every move. Returns how many drops it took back.
+fn undo_throughout(seed: u64, days: Days) -> Int {
+  var game = Game.new(seed, days), held = List<Text>(), drops = 0
+  while not game.is_over {
+    (line, look, before) = (best_line(game), game.respond("look"), copy game)
+    if game.today.phase() is :picking { held = said_to_be_held(look) }
+    reply = game.respond(line)
+    if game.is_over { break }
+    after = copy game
+    if line != "next" and not ends_day_or_shows_secret(reply, held) {
+      expect game.respond("undo") == ["Taken back: {line}."] + look
+      expect game == Game { ..before, slip: none }
+      expect game.respond("undo")
+        == ["There's no move that you can take back."] + look.last_items(1)
+      expect game.respond(line) == reply
+      if line.starts_with("drop") { drops += 1 }
+    } else {
+      expect not game.respond("undo")[0].starts_with("Taken back")
+    }
+
+    expect game == after
+  }
+
+  drops
+}
+
+test "undo takes back just the moves that showed no secret, and leaves no trace" (seed: u64) {
+  set_time_limit(120s)
+  _ = undo_throughout(seed, 2)
+}
+
+test "that includes the rare drop after which both rivals drop what they were seen to take" {
+  expect undo_throughout(each(12, 96, 125, 339, 397, 426), 1) > 0
 }

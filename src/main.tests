@@ -433,3 +433,33 @@ test "a draw can't be taken back, since it has shown you the top of the pouch" w
     expect printed.contains("\nWhich cloud will you drop?\n{no_move}\nWhich cloud will you drop?\n")
   })
 }
+
+test "a drop can't be taken back once a rival has dropped a hidden cloud" with scenarios {
+  with_tool(() => {
+    // In the second game, neither rival draws.
+    printed = if each(false, true) {
+      transcript(7, "draw, drop A12, undo")
+    } else {
+      transcript(13, "draw, drop M10, take V12, drop V12, undo")
+    }
+
+    question = "Draw, or take a cloud from the sky?"
+    expect printed.contains("\n{question}\n{no_move}\n{question}\n")
+  })
+}
+
+test "a drop that showed no hidden cloud is taken back, with the rain after it" with scenarios {
+  with_tool(() => {
+    early = "draw, drop F12, take S13"
+    printed = transcript(339, "{early}, h12, undo, drop S13", "--days 1")
+    expect printed.contains("\n  Grom     took and holds F13\n  Hulda    took and holds V12\n")
+    expect printed.contains("""
+      You drop H12.
+      Grom draws from the pouch and drops F13.
+      Hulda draws from the pouch and drops V12.
+        /// H14 bursts and soaks you.
+      """)
+    expect printed.cut_text("\nTaken back: drop H12.\n").1
+      == transcript(339, "{early}, drop S13", "--days 1").cut_text("\nYou take S13.\n").1
+  })
+}
