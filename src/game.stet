@@ -36,8 +36,17 @@ pub type Game {
   claim @number <= @days
   claim @today.weather == weathers.on_day(@number, @seed, @choice)
 
+  // A scored day is final, and an undo can only lead to a turn of yours, in today's weather.
+  claim if @slip is some(slip) {
+    @today.phase() is not :over
+      and slip.earlier.phase() is not :over
+      and slip.earlier.sky.over is :you
+      and slip.earlier.weather == @today.weather
+  }
+
 pub fn Game.new(seed: u64, days: Days, choice: Choice? = none) -> Game {
   claim never panics
+  claim result.slip is none
 
   Game { seed, days, choice, today: deal(seed, 1, weathers.on_day(1, seed, choice)) }
 }
@@ -110,8 +119,17 @@ pub fn Game.respond(edit self, line: Str) -> List<Text> uses nothing {
   claim match typed {
     some(:play(move)) => (old @today).allows(move) or identical(self, old self)
     some(:next) => was_between_days and @number == old @number + 1
+    some(:undo) => old @slip is not none or identical(self, old self)
     some(:quit) => @is_over
     else => identical(self, old self)
+  }
+
+  // An undo puts the whole day back, which is all that the rivals go by, and touches nothing else.
+  // It leaves no move to take back. Its reply is made from the move and your view before it.
+  claim if typed is some(:undo) and old @slip is some(slip) {
+    identical(self, Game { ..old self, today: slip.earlier, slip: none })
+      and result
+        == ["Taken back: {commands.line_for(slip.move)}."] + screen.table_for(view.of(slip.earlier))
   }
 
   // Only `next` changes the weather, and then to the one that was announced.
@@ -201,9 +219,33 @@ fn Game.play(edit self, move: Move) -> List<Text> {
   claim @number == old @number and @days == old @days
   claim @is_over == (@number == @days and @today.phase() is :over)
   claim if @today.phase() is not :over { @gloom == old @gloom }
+  claim @seed == old @seed and @choice == old @choice
+
+  // Only this move can now be taken back, to the day just as it stood. Whether it can goes by what
+  // the whole table saw. A take always can.
+  spec from = old @today.history.size
+  claim if succeeds {
+    if @today.phase() is :over
+        or tracking.shows_new_cloud(@today.history[from..], old @today.history) {
+      @slip is none
+    } else {
+      @slip is some(slip) and slip.move == move and identical(slip.earlier, old @today)
+    }
+  }
+
+  claim if succeeds and move is :grab(_) { @slip is not none }
+
+  // No undo hides a cloud that you've just seen for the first time. You haven't drawn, and any
+  // cloud that a rival has dropped since is one that it had taken in the open.
+  claim if succeeds and @slip is not none {
+    move is not :draw and every event in @today.history[from..] {
+      if event is :dropped(seat, cloud) and seat is not :you {
+        (old @today.history).has(:grabbed(seat, cloud))
+      }
+    }
+  }
 
   // What you're told is made from your view alone. Only a forecast shows more, of a finished day.
-  spec from = old @today.history.size
   claim if succeeds {
     seen = view.of(@today)
     if seen.phase is not :over {
@@ -266,6 +308,7 @@ fn rivals_play(edit today: Day) {
   claim today.phase() is :over or today.sky.over is :you
   claim today.turn <= old today.turn + 2 and today.hand(:you) == (old today).hand(:you)
   claim today.history.size >= old today.history.size and today.weather == old today.weather
+  claim if old today.sky.over is :you { identical(today, old today) }
 
   spec your_turn = today.turn + (3 - Int(today.sky.over)) % 3
   while today.phase() is not :over and today.sky.over is not :you {

@@ -8,6 +8,7 @@ import ./secrecy
 // you've also been told tomorrow's weather.
 spec fn look_alike_to_you(a: Game, b: Game) -> Bool {
   secrecy.look_alike(a.today, b.today, :you)
+    and slips_look_alike(a.slip, b.slip)
     and a.number == b.number
     and a.days == b.days
     and a.gloom == b.gloom
@@ -17,14 +18,24 @@ spec fn look_alike_to_you(a: Game, b: Game) -> Bool {
       or a.tomorrows_weather() == b.tomorrows_weather())
 }
 
+// You made the same move in both, from days that looked alike.
+spec fn slips_look_alike(a: Slip?, b: Slip?) -> Bool {
+  match (a, b) {
+    (none, none) => true
+    (some(one), some(other)) =>
+      one.move == other.move and secrecy.look_alike(one.earlier, other.earlier, :you)
+    else => false
+  }
+}
+
 pub proof fn the_opening_shows_no_secret(a: Game, b: Game) {
   require look_alike_to_you(a, b) and not a.is_over and a.today.phase() is not :over
 
   claim if a.opening() returns one and b.opening() returns other { one == other }
 }
 
-// The reply to `look`, `hint` or any other line that isn't a move or `next`. For those, see the
-// claims of `Game.respond`, `Game.play` and `Game.begin_day`.
+// The reply to `look`, `hint`, `undo` or any other line that isn't a move or `next`. For those, see
+// the claims of `Game.respond`, `Game.play` and `Game.begin_day`.
 pub fn an_answer_shows_no_secret(take a: Game, take b: Game, line: Str) -> ProofOnly<Bool>
     fails nothing {
   claim result

@@ -10,6 +10,8 @@ pub data Tells {
 }
 
 pub fn tells_of(history: [Event], seat: Seat) -> Tells {
+  claim every cloud in result.held { history.has(:grabbed(seat, cloud)) }
+
   var tells = Tells {}
   for event in history {
     if event is :grabbed(who, cloud) and who == seat {
