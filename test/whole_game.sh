@@ -34,6 +34,15 @@ test "$(grep -c 'takes \(.*\) from the sky and drops \1\.$' first)" = 0
 "$PROGRAM" --seed 5 --days 100 < moves > second
 cmp first second
 
+# Ten thousand slips in one turn leave no trace on the hundred days that follow.
+printf 'draw\ndrop A12\n' > opening
+awk 'BEGIN { for (slip = 0; slip < 5000; slip++) print "V7\nundo\nV13\nundo" }' > slips
+cat opening moves | "$PROGRAM" --seed 7 --days 100 | sed -n '/^Hour 2 /,$p' > steady
+cat opening slips moves | "$PROGRAM" --seed 7 --days 100 > slipped
+test "$(grep -c '^Taken back: take V' slipped)" = 10000
+grep -q '^=== Day 100 ' steady
+tail -n "$(wc -l < steady)" slipped | cmp - steady
+
 # Neither a huge line nor bytes that aren't text stop the game.
 { head -c 20000000 /dev/zero | tr '\0' x; printf '\n\377\376\ndraw\n'; } | "$PROGRAM" > odd
 test "$(grep -c "don't follow" odd)" = 2
