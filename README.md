@@ -31,6 +31,7 @@ Type one command on each line.
 | `take F7` or `F7` | takes a cloud from the sky |
 | `drop F7` or `F7` | lets a cloud go, which ends your turn |
 | `call F7` | drops it and calls the forecast: from hour 4, with a loose weight of 3 or less |
+| `undo` | takes back your last move, unless you've seen a new cloud since |
 | `next` or an empty line | begins the next day, after a forecast |
 | `look`, `hint`, `rules`, `help`, `quit` | `rules` has all the rules, on one screen |
 
@@ -51,8 +52,20 @@ if nobody takes it and no rival calls:
       call V1        1  V2         V3          -
     Which cloud will you drop?
 
+### Taking back a slip
+`undo` goes back one move and no further, and shows the table as it stood. It's free, you may use it
+as often as you like, and the rivals remember nothing of the move. But it never hides a cloud that
+you've seen, which would tell you some of the pouch or of a rival's hand. So:
+
+- **A take** from the sky can always be taken back, until you drop.
+- **A draw** can't, since you've seen the top of the pouch.
+- **A drop** seldom can, since both rivals play at once and show what they drop. It can only if each
+  dropped a cloud that the table had listed as "took and holds". Their turns are then undone too.
+- **A call,** or a drop that ends the day, can't. A day that has been scored is final.
+
 ## What's proved
-These hold for every deal, every weather and every way to play.
+These hold for every deal, every weather and every way to play. A move that's taken back doesn't
+count as played.
 
 **The weather**
 - A day keeps one weather from its deal to its forecast, and all three giants' sets, calls, rain and
@@ -75,8 +88,8 @@ These hold for every deal, every weather and every way to play.
 **The moves**
 - A move is accepted exactly when the rules allow it, and they're the same for all three giants. A
   call needs hour 4 or later, no earlier call, and a loose weight of 3 or less after its drop.
-- A refused move changes nothing, and nor does any other line but `quit`, an accepted move and one
-  that begins the next day.
+- A refused move changes nothing, and nor does any other line but `quit`, an accepted move or
+  undo, and one that begins the next day.
 - A day has 30 turns, or ends two turns after a call, so none has fewer than 12 or more than 32. The
   pouch has a cloud for each.
 - A rival never chooses a forbidden move. Before it calls, it weighs its hand by the rules, and just
@@ -86,6 +99,16 @@ These hold for every deal, every weather and every way to play.
   a call. Nor would you, if you chose as they do. That a hint gives their choice is only tested.
 - No turn, hint or forecast can hang the game. Nor can one crash it, unless it runs out of stack or
   memory, or a total overflows, which would take more days than anyone could play.
+
+**Undo**
+- An undo puts the day back exactly as it stood before your last move, with all that the rivals
+  remember, and changes no total. It leaves nothing more to take back. A refused one changes
+  nothing.
+- A take can always be taken back, whatever questions or refused lines follow it. A draw never can,
+  and nor can a move of a day that has been scored.
+- A drop can be taken back only if each cloud that a rival has dropped since is one that it had
+  taken from the sky earlier that day. That it still held that cloud, and that every such drop can
+  be taken back, are only tested.
 
 **The scores**
 - A bank is four or more of one kind, and a front is four or more heights in a row. In a gale both
@@ -102,7 +125,8 @@ These hold for every deal, every weather and every way to play.
   record of a draw says only who drew.
 - Each move that a rival makes is chosen from its own view alone.
 - The game's replies to you, hints included, are made from your view, the day's number, the
-  totals and tomorrow's weather alone. Only a forecast shows more, and only of a day that's over.
+  totals and tomorrow's weather alone, and an undo's from your last move and your view before it.
+  Only a forecast shows more, and only of a day that's over.
 
 **The screen**
 - No line of the Sky row is wider than 80 columns. Choosing where its lines break loses, repeats and
@@ -111,8 +135,8 @@ These hold for every deal, every weather and every way to play.
 ### Where the proofs stop
 - They're about the lines that the game returns, and not about their wording, or `main`, which reads
   and prints them.
-- The rivals' open moves are fair clues to their hands. And the seed, which is printed at the start,
-  fixes every deal, so playing it again shows you the cards.
+- The rivals' open moves are fair clues to their hands, even those that an undo takes back. And the
+  seed, which is printed at the start, fixes every deal, so playing it again shows you the cards.
 
 ## What's only tested
 - Reading commands and options, and the wording of all that's printed.
