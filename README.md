@@ -107,8 +107,8 @@ count as played.
 - A take can always be taken back, whatever questions or refused lines follow it. A draw never can,
   and nor can a move of a day that has been scored.
 - A drop can be taken back only if each cloud that a rival has dropped since is one that it had
-  taken from the sky earlier that day. That it still held that cloud, and that every such drop can
-  be taken back, are only tested.
+  taken from the sky earlier that day. The exact rule, which goes by the "took and holds" rows, is
+  only tested.
 
 **The scores**
 - A bank is four or more of one kind, and a front is four or more heights in a row. In a gale both
