@@ -65,22 +65,21 @@ you've seen, which would tell you some of the pouch or of a rival's hand. So:
 
 ## What's proved
 These hold for every deal, every weather and every way to play. A move that's taken back doesn't
-count as played.
+count as played. The gaps that they share are under [Where the proofs stop](#where-the-proofs-stop).
 
 **The weather**
 - A day keeps one weather from its deal to its forecast, and all three giants' sets, calls, rain and
   scores go by it.
 - It's the one that `--weather` gives that day, with the list starting again as it runs out.
   Otherwise day 1 is calm, and a later day goes by the seed plus its number, divided by 3: a
-  remainder of 0 is gale, 1 is fog, and 2 is downpour. Reading the list is only tested.
-- The weather that's announced after a forecast is the next day's. Only `next` or an empty line
-  begins that day. Putting the weather into words, there and under each hour, is only tested.
-- A seed and a day's number give the same hands and pouch in all four weathers.
+  remainder of 0 is gale, 1 is fog, and 2 is downpour.
+- The weather that's announced after a forecast is the next day's, and that day waits for `next`.
 
 **The clouds**
-- A deal holds each of the pouch's 96 clouds once. A move changes only the mover's hand, and only by
-  the cloud picked up or dropped. The number of clouds in the pouch, the hands, the sky and the
-  puddles never changes.
+- A deal holds each of the 96 clouds once. A seed and a day's number give the same deal in all four
+  weathers. That each day starts from that deal is only tested.
+- A move changes no hand but the mover's, and that only by the cloud picked up or dropped. The
+  clouds in the pouch, in hands and in the sky, with those that have rained, always add up the same.
 - At the end of each turn, and at no other time, the sky moves one seat. Each cloud in it keeps its
   kind and grows by exactly one, except that one that would pass 14, or 12 in a downpour, rains on
   the giant who plays next. Nothing else rains. A take removes only the cloud taken.
@@ -88,15 +87,15 @@ count as played.
 **The moves**
 - A move is accepted exactly when the rules allow it, and they're the same for all three giants. A
   call needs hour 4 or later, no earlier call, and a loose weight of 3 or less after its drop.
-- A refused move changes nothing, and nor does any other line but `quit`, an accepted move or
-  undo, and one that begins the next day.
+- Only an accepted move, an accepted undo, `next` between days and `quit` change the game. A
+  question or a refused line changes nothing.
 - A day has 30 turns, or ends two turns after a call, so none has fewer than 12 or more than 32. The
   pouch has a cloud for each.
 - A rival never chooses a forbidden move. Before it calls, it weighs its hand by the rules, and just
   drops a cloud if its own guess was too low. The rivals never play your turn, and the game only
   waits on yours, or between two days.
 - A rival that takes a cloud from the sky doesn't let it or its equal go in that turn, by a drop or
-  a call. Nor would you, if you chose as they do. That a hint gives their choice is only tested.
+  a call. That the hints do the same is only tested.
 - No turn, hint or forecast can hang the game. Nor can one crash it, unless it runs out of stack or
   memory, or a total overflows, which would take more days than anyone could play.
 
@@ -114,8 +113,9 @@ count as played.
 - A bank is four or more of one kind, and a front is four or more heights in a row. In a gale both
   need five, and fog has no fronts. In a scored hand, every card is either in exactly one of those
   or loose, and no other choice of sets leaves less loose weight.
-- A soaking costs 2, or 4 in a downpour. A call costs the caller 10 if either rival has less loose
-  weight, and otherwise takes off 5. Rain has no say in that, and nobody else gains or loses by it.
+- A soaking costs 2, or 4 in a downpour. A call costs the caller 10 if either rival ends with less
+  loose weight, and otherwise takes off 5. Rain has no say in that, and only the caller's score
+  changes.
 - Closing a day adds each giant's loose weight, rain and call to their total. The winners are those
   with the least gloom.
 
@@ -124,22 +124,28 @@ count as played.
   refusal lets the pouch or another hand into it, except for a cloud that they draw themselves. The
   record of a draw says only who drew.
 - Each move that a rival makes is chosen from its own view alone.
-- The game's replies to you, hints included, are made from your view, the day's number, the
-  totals and tomorrow's weather alone, and an undo's from your last move and your view before it.
-  Only a forecast shows more, and only of a day that's over.
+- The game's replies, hints included, use only what you may know: your view, the day's number, the
+  totals and tomorrow's weather. An undo's reply uses your last move, and your view before it. Only
+  a forecast shows more, and only of a day that's over.
 
 **The screen**
-- No line of the Sky row is wider than 80 columns. Choosing where its lines break loses, repeats and
-  reorders no cloud. Listing the clouds, and setting out those lines, are only tested.
+- No line of the Sky row is wider than 80 columns, and breaking it into lines loses, repeats and
+  reorders no cloud.
 
 ### Where the proofs stop
-- They're about the lines that the game returns, and not about their wording, or `main`, which reads
-  and prints them.
-- The rivals' open moves are fair clues to their hands, even those that an undo takes back. And the
-  seed, which is printed at the start, fixes every deal, so playing it again shows you the cards.
+- **What you type.** The proofs begin once a line or an option has been understood. Which words mean
+  which command, cloud or weather is only tested.
+- **What you see.** The proofs are about what the game works out. That the screen then shows the
+  right clouds, sets, weather, scores and winner, in the right words, is only tested.
+- **After a move.** What a move does, and whether it can be undone, is proved as the move is made.
+  That nothing alters this before you're asked again is only tested.
+- **Clues.** The rivals' open moves hint at their hands, even a call or a take that your undo takes
+  back. And the seed, which is printed at the start, fixes every deal, so playing it again shows you
+  the cards.
 
 ## What's only tested
-- Reading commands and options, and the wording of all that's printed.
+Besides what's named above:
+
 - That the Sky row lists every drifting cloud once, on lines as full as fit, and that a game's other
   lines fit 80 columns too.
 - What the table foretells: what each drop or call leaves, how its cloud will reach each rival, whom
