@@ -463,3 +463,61 @@ test "a drop that showed no hidden cloud is taken back, with the rain after it" 
       == transcript(339, "{early}, drop S13", "--days 1").cut_text("\nYou take S13.\n").1
   })
 }
+
+test "on her last turn, Hulda drops her stray and keeps her front" with scenarios {
+  with_tool(() => {
+    early = "draw, drop S11, take A9, drop F11, take V9, drop B7, draw, drop H6"
+    printed = transcript(721, "{early}, take B13, drop F7", "--days 1")
+    expect printed.contains("\nHulda takes S5 from the sky and drops V9.\n")
+    expect printed.contains("\nTotal gloom: Grom -3, you 0, Hulda 0.\n")
+  })
+}
+
+test "on his last turn, Grom pays nothing to see you wet" with scenarios {
+  with_tool(() => {
+    typed = "draw, drop A12, take S14, drop F12, take V8, drop H7, take S8, call A7"
+    printed = transcript(616, typed, "--days 1")
+    expect printed.contains("""
+      You call the forecast! The others get one last turn.
+      Grom draws from the pouch and drops H3.
+      Hulda takes C10 from the sky and drops B12.
+
+      THE FORECAST
+      """)
+    expect printed.contains("\nTotal gloom: you -3, Grom 0, Hulda 11.\n")
+  })
+}
+
+// The hint that's given after these lines.
+fn hint_after(seed: u64, typed: Str, options: Str = "") -> Text {
+  printed = transcript(seed, "{typed}, hint", options)
+  hint = printed.cut_text("\nThe wind whispers: ").1 else panic("no hint was given")
+  hint.cut('\n').0
+}
+
+test "after a call, a hint drops what leaves the least, whoever that feeds" with scenarios {
+  with_tool(() => {
+    one = "draw, drop F12, draw, drop F8, draw, drop C4, draw, drop V8, take B14"
+    expect hint_after(1837, one, "--days 1") == "drop C9"
+    other = "draw, drop M12, draw, drop C9, draw, drop H3, draw, drop C10, draw"
+    expect hint_after(173, other) == "drop H10"
+  })
+}
+
+test "in hour 10, a hint counts the soaking that its own drop would bring" with scenarios {
+  with_tool(() => {
+    early = "draw, drop B6, draw, drop H3, draw, drop A11, draw, drop B9, take F11, drop A7"
+    late = "draw, drop V3, draw, drop A2, draw, drop C10, draw, drop C3, draw"
+
+    // C7 leaves 21. S10 leaves 18, but would come back to soak you for 4.
+    expect hint_after(1301, "{early}, {late}", "--days 1 --weather downpour") == "drop C7"
+  })
+}
+
+test "of two last drops that leave equally little, a hint picks what feeds less" with scenarios {
+  with_tool(() => {
+    // F4 leaves nothing loose too, but Grom took a fleece.
+    typed = "draw, drop C11, draw, drop H8, draw, drop A8, draw, drop C8, take V7"
+    expect hint_after(70, typed, "--days 1") == "drop V4"
+  })
+}
