@@ -1,5 +1,6 @@
 import random
 import ./day { Day, Event }
+import ./forecast
 import ./helpers { at_hour_four, cards, cloud, nearly, pass, scattered, staged }
 import ./seats { Seat }
 import ./weathers { Weather }
@@ -313,20 +314,45 @@ test "on the day's very last turn, a giant drops what leaves the least loose wei
   }
 
   :drop(let_go) = choose(seen) else panic("the forecast has been called already")
-  extra = sets.unmatched_weight(day.without(hand, let_go), weather) - least_left(hand, weather)
+  expect sets.unmatched_weight(day.without(hand, let_go), weather) == least_left(hand, weather)
+}
 
-  if weather is :downpour {
-    // Only a 12 can still rain. Grom will pay 3 to see that, and the others 1.
-    expect extra == 0 or (let_go.height >= 12 and extra <= if seat is :grom { 3 } else { 1 })
-  } else {
-    // Only a 14 can still rain, and Grom will pay a point to see that.
-    expect extra == 0 or (extra == 1 and seat is :grom and let_go.height == 14)
+fn shuffled_day(seed: u64, first: Seat, weather: Weather) -> Day {
+  var rng = random.new(seed), pouch = clouds.full_pouch()
+  rng.shuffle(edit pouch)
+  Day.deal(pouch, first, weather)
+}
+
+// What the forecast charges the giant who drops this cloud, if the others then only pass.
+fn scored_after(take today: Day, let_go: Cloud) -> Int {
+  seat = today.sky.over
+  today.play(:drop(let_go))
+  while today.phase() is not :over { pass(edit today) }
+  forecast.score(today, seat).gloom()
+}
+
+test "no other drop on a last turn would have been scored less" (
+  seed: u64,
+  first: Seat,
+  weather: Weather,
+) {
+  set_time_limit(120s)
+
+  // Few days reach hour 10 unless the calls are held back.
+  are_calls_made = each(true, false)
+  var today = shuffled_day(seed, first, weather)
+  while today.phase() is not :over {
+    move = next_move(today)
+    if move is :drop(let_go) and (today.caller is not none or day.hour_of(today.turn) == 10) {
+      scores = today.hand(today.sky.over).map(one => scored_after(today, one))
+      expect scored_after(today, let_go) == scores.min()
+    }
+
+    today.play(if move is :call(one) and not are_calls_made { :drop(one) } else { move })
   }
 }
 
 test "every move that a rival chooses is allowed" (seed: u64, first: Seat) {
-  var rng = random.new(seed), pouch = clouds.full_pouch()
-  rng.shuffle(edit pouch)
-  var today = Day.deal(pouch, first, each(Weather.all))
+  var today = shuffled_day(seed, first, each(Weather.all))
   while today.phase() is not :over { expect today.play(next_move(today)) succeeds }
 }
