@@ -29,6 +29,9 @@
 13. After an undo, the game goes on exactly as if the move had never been made. The rivals remember
     nothing of it.
 14. An undo that's refused changes nothing.
+15. On a last turn, which is any turn after a call or in hour 10, no rival and no hint drops a cloud
+    when another drop would leave that giant less gloom. That's the loose weight left, plus one
+    soaking at the day's price if the cloud, left to drift, would rain on them before the day ends.
 
 ## Other rules that a player would notice
 The game's `rules` command gives the deck and the scoring. Besides those:
@@ -49,16 +52,18 @@ The game's `rules` command gives the deck and the scoring. Besides those:
   which are separate cards.
 - You may drop the cloud that you've just taken. If you took it against advice, a hint may say to.
 - A rival or a hint passes over a cloud that it wouldn't keep. It chooses among the others in the
-  sky, and draws if none is worth taking.
+  sky, and draws if none is worth taking. It may draw even though one of them would let it call.
 - On a last turn, a rival or a hint judges a cloud in the sky by the loose weight that it would
   leave now, since nothing more can be collected.
+- On a last turn, feeding or soaking the others only decides between drops that leave equally little
+  gloom. A call in hour 10 isn't such a drop, and is chosen as in any other hour.
 - Fronts don't wrap round from 14 to 1.
 - A right call is -5 gloom, and a wrong one +10. It's wrong only if a rival ends with strictly less
   loose weight. Rain doesn't count toward that.
 - With no call, a day ends after 10 hours. A call always gives both rivals a turn, even after that.
 - The lead passes from you to Grom to Hulda, a day at a time, and an hour begins with the leader.
 - A rival that calls leaves as little loose weight as it can. Between equal ways to do that, it
-  weighs feeding you against being soaked, as it does for any drop.
+  weighs feeding you against being soaked, as it does for a drop before its last turn.
 - The Sky row goes by height, with two spaces between clouds. Each line holds as many as fit, and a
   further line starts under the first cloud. A cloud is never parted from its "(due to soak you)".
 - Giants who tie for the least gloom share the win.

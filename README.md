@@ -96,6 +96,10 @@ count as played. The gaps that they share are under [Where the proofs stop](#whe
   waits on yours, or between two days.
 - A rival that takes a cloud from the sky doesn't let it or its equal go in that turn, by a drop or
   a call. That the hints do the same is only tested.
+- On a last turn, after a call or in hour 10, a rival that drops a cloud without calling picks one
+  that leaves it the least gloom: its loose weight, plus a soaking if that cloud would drift back
+  and rain on it before the day ends. That the hints do the same is only tested, and so is that
+  feeding or soaking the others settles a tie.
 - No turn, hint or forecast can hang the game. Nor can one crash it, unless it runs out of stack or
   memory, or a total overflows, which would take more days than anyone could play.
 
@@ -158,4 +162,5 @@ Besides what's named above:
   That the shuffle is even rests on Stet's library.
 
 The best arrangement is also compared with trying every way, whole days with a plain account of each
-card, and the cloud that's taken on a last turn with the loose weight that each would leave.
+card, the cloud that's taken on a last turn with the loose weight that each would leave, and the one
+that's dropped with what the forecast would charge for each.

@@ -73,7 +73,7 @@ fn pick(seen: View) -> Move {
     burdens = prospects.burdens(copy seen.hand + [cloud], seen.is_last_turn(), seen.weather)
     as_it_is = burdens[seen.hand.size]
     at_best = burdens.min() else panic("a hand isn't empty")
-    gain = as_it_is - at_best + if soon_soaks(seen, cloud) == seen.seat { soaking(seen) } else { 0 }
+    gain = as_it_is - at_best + own_soaking(seen, cloud)
     if gain > max(best_gain, draw_gain(as_it_is)) and would_keep(seen, cloud) {
       choice = :grab(cloud)
       best_gain = gain
@@ -91,14 +91,37 @@ fn would_keep(seen: View, cloud: Cloud) -> Bool {
 
 fn discard(seen: View) -> Move {
   if seen.are_calls_open() and best_call(seen) is some(cloud) { return :call(cloud) }
-  burdens = prospects.burdens(seen.hand, seen.is_last_turn(), seen.weather)
+  if seen.is_last_turn() { return :drop(last_drop(seen)) }
+  burdens = prospects.burdens(seen.hand, is_last_turn: false, weather: seen.weather)
   costs = List.filled_by(burdens.size, at => burdens[at] + cost_aloft(seen, seen.hand[at]))
   :drop(seen.hand[costs.find_min_by(cost => cost) else panic("a hand isn't empty")])
 }
 
-// What this cloud may do once it's dropped: feed a rival, as it will be when it reaches them, or
-// rain.
+// A giant's own gloom comes first, and what a cloud does to the others only settles a tie.
+fn last_drop(seen: View) -> Cloud {
+  ranks = seen.hand.map(cloud => (gloom_left(seen, cloud), cost_to_offer(seen, cloud)))
+  seen.hand[ranks.find_min_by(rank => rank) else panic("a hand isn't empty")]
+}
+
+fn gloom_left(seen: View, cloud: Cloud) -> Int {
+  loose = sets.unmatched_weight(day.without(seen.hand, cloud), seen.weather)
+  loose * point + own_soaking(seen, cloud)
+}
+
+// What this cloud may do once it's dropped, to this giant or to the others.
 fn cost_aloft(seen: View, cloud: Cloud) -> Int {
+  own_soaking(seen, cloud) + cost_to_offer(seen, cloud)
+}
+
+fn own_soaking(seen: View, cloud: Cloud) -> Int {
+  if soon_soaks(seen, cloud) == seen.seat { soaking(seen) } else { 0 }
+}
+
+// A cloud may feed a rival, as it will be when it reaches them, or soak one, which is a gain.
+fn cost_to_offer(seen: View, cloud: Cloud) -> Int {
+  // However long the history is, adding to this can't overflow.
+  claim -soaking(seen) <= result <= 1 << 60
+
   temper = temper_of(seen.seat)
   var cost = 0
   for steps in 1..=2 {
@@ -109,7 +132,7 @@ fn cost_aloft(seen: View, cloud: Cloud) -> Int {
   }
 
   target = soon_soaks(seen, cloud) else return cost
-  if target == seen.seat { cost + soaking(seen) } else { cost - soaking(seen) * temper.spite / 100 }
+  if target == seen.seat { cost } else { cost - soaking(seen) * temper.spite / 100 }
 }
 
 // A low cloud has far to go, and is likely to be taken or to outlast the day, so it's no threat.

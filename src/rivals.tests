@@ -317,6 +317,46 @@ test "on the day's very last turn, a giant drops what leaves the least loose wei
   expect sets.unmatched_weight(day.without(hand, let_go), weather) == least_left(hand, weather)
 }
 
+// The first turn of hour 10, so a 12 that's dropped comes back to soak this giant.
+fn late_drop(hand: Str, seat: Seat, history: [Event] = []) -> Move {
+  choose(View {
+    weather: :calm,
+    seat,
+    hand: cards(hand),
+    sky: [],
+    phase: :dropping,
+    turn: 27,
+    turns_after: 2,
+    caller: none,
+    history,
+  })
+}
+
+test "a last drop that brings a soaking ties with one that leaves 2 more, and feeding decides" {
+  seat = each(Seat.all)
+  next = seats.downwind(seat)
+  hand = "B1 B1 B1 B1 C14 C14 C14 C14 {each("F12 V10", "V10 F12")}"
+  expect late_drop(hand, seat, [:grabbed(next, cloud("V1"))]) == :drop(cloud("F12"))
+  expect late_drop(hand, seat, [:grabbed(next, cloud("F1"))]) == :drop(cloud("V10"))
+}
+
+test "a giant still soaks a rival on a last turn, if that costs nothing" (seat: Seat) {
+  // Two banks of five, so any cloud can go. Only the 13 would burst before the day ends.
+  seen = View {
+    weather: :calm,
+    seat,
+    hand: cards("B1 B1 B1 B1 B13 C5 C5 C5 C5 C5"),
+    sky: [],
+    phase: :dropping,
+    turn: 10,
+    turns_after: 1,
+    caller: seats.after(seat, 2),
+    history: [],
+  }
+
+  expect choose(seen) == :drop(cloud("B13"))
+}
+
 fn shuffled_day(seed: u64, first: Seat, weather: Weather) -> Day {
   var rng = random.new(seed), pouch = clouds.full_pouch()
   rng.shuffle(edit pouch)
