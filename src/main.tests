@@ -521,3 +521,22 @@ test "of two last drops that leave equally little, a hint picks what feeds less"
     expect hint_after(70, typed, "--days 1") == "drop V4"
   })
 }
+
+test "a drop is final once a rival has called, but a last take isn't" with scenarios {
+  with_tool(() => {
+    early = "draw, drop F10, take M3, drop M1, draw, drop B8, draw, drop A6"
+    printed = transcript(3302, "{early}, undo, take C6, undo, undo", "--days 1")
+
+    // Both rivals drop clouds that they were seen to take, so only the call makes this final.
+    expect printed.contains("""
+      You drop A6.
+      Grom takes C7 from the sky and drops M2.
+      Grom calls the forecast! The others get one last turn.
+      Hulda takes M3 from the sky and drops F12.
+      """)
+    question = "Draw, or take a cloud from the sky?"
+    expect printed.contains("\n{question}\n{no_move}\n{question}\nYou take C6.\n")
+    expect printed.contains("\nTaken back: take C6.\n\nHour 5: your last turn\n")
+    expect printed.count(no_move) == 2 and printed.count("Taken back") == 1
+  })
+}
