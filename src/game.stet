@@ -44,6 +44,9 @@ pub type Game {
       and slip.earlier.weather == @today.weather
   }
 
+  // No undo takes back a call, whoever made it.
+  claim if @slip is some(slip) { slip.earlier.caller == @today.caller }
+
 pub fn Game.new(seed: u64, days: Days, choice: Choice? = none) -> Game {
   claim never panics
   claim result.slip is none

@@ -208,9 +208,9 @@ fn said_to_be_held(lines: [Text]) -> List<Text> {
 }
 
 // Goes by the printed words alone, as a player would.
-fn ends_day_or_shows_secret(reply: [Text], held: [Text]) -> Bool {
+fn makes_move_final(reply: [Text], held: [Text]) -> Bool {
   reply.any(line => match line.trim_suffix(".").words().list() {
-    ["You", "draw", _] | ["Total", "gloom:", ..] => true
+    ["You", "draw", _] | ["Total", "gloom:", ..] | [_, "call" | "calls", "the", ..] => true
     [rival, _, _, _, _, "and", "drops", name] => not held.has("{rival} {name}")
     [rival, _, _, _, _, _, "and", "drops", name] => not held.has("{rival} {name}")
     else => false
@@ -226,7 +226,7 @@ fn undo_throughout(seed: u64, days: Days) -> Int {
     reply = game.respond(line)
     if game.is_over { break }
     after = copy game
-    if line != "next" and not ends_day_or_shows_secret(reply, held) {
+    if line != "next" and not makes_move_final(reply, held) {
       expect game.respond("undo") == ["Taken back: {line}."] + look
       expect game == Game { ..before, slip: none }
       expect game.respond("undo")
@@ -243,11 +243,18 @@ fn undo_throughout(seed: u64, days: Days) -> Int {
   drops
 }
 
-test "undo takes back just the moves that showed no secret, and leaves no trace" (seed: u64) {
+test "undo takes back just the moves with no secret or call since, and leaves no trace" (
+  seed: u64,
+) {
   set_time_limit(120s)
   _ = undo_throughout(seed, 2)
 }
 
 test "that includes the rare drop after which both rivals drop what they were seen to take" {
-  expect undo_throughout(each(12, 96, 125, 339, 397, 426), 1) > 0
+  expect undo_throughout(each(125, 339, 397, 426), 1) > 0
+}
+
+test "but not if one of them calls as it does so" {
+  // Grom calls in the first two, and Hulda in the others.
+  expect undo_throughout(each(12, 96, 1328, 2481), 1) == 0
 }
