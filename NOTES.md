@@ -1,11 +1,7 @@
 # Notes
 
 ## Open questions about the spec
-- **Should `undo` take back a move that has shown you a hidden cloud?** It was asked for as taking
-  back "my last move", but that clashes with rule 8. Undoing a draw would leave you knowing the top
-  of the pouch. Undoing a drop would put the clouds that your rivals then dropped back in their
-  hands or in the pouch, after you'd seen them. Rule 8 is kept, so `undo` refuses just those moves:
-  every draw, and nearly every drop. To have them taken back too, rule 8 needs an exception.
+None.
 
 ## Rules that must always hold
 1. In every weather, a drifting cloud moves one seat and thickens by exactly one step each turn,
@@ -32,6 +28,7 @@
 15. On a last turn, which is any turn after a call or in hour 10, no rival and no hint drops a cloud
     when another drop would leave that giant less gloom. That's the loose weight left, plus one
     soaking at the day's price if the cloud, left to drift, would rain on them before the day ends.
+16. No undo takes back a call, whoever made it, or a move that has shown me a hidden cloud.
 
 ## Other rules that a player would notice
 The game's `rules` command gives the deck and the scoring. Besides those:
@@ -90,8 +87,9 @@ The game's `rules` command gives the deck and the scoring. Besides those:
 - `undo` takes back your last move, and no earlier one. It prints "Taken back:" and the move as a
   hint would name it, and then the table as `look` would have before that move. It costs no gloom,
   and has no limit. Lines that aren't moves, or are refused, don't get in its way.
-- A take can always be taken back, and a draw never. A drop can, along with the rivals' turns after
-  it, only if each rival then dropped a cloud that the table had listed as "took and holds".
+- A take can always be taken back, even on a last turn, and a draw never. A drop can, along with the
+  rivals' turns after it, only if neither rival then called, and each dropped a cloud that the table
+  had listed as "took and holds".
 - A scored day is final, so a call, or a drop that ends the day, can't be taken back. Between days,
   `undo` is like any other line.
 - Whenever `undo` is refused during a day, it prints "There's no move that you can take back." and

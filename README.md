@@ -31,7 +31,7 @@ Type one command on each line.
 | `take F7` or `F7` | takes a cloud from the sky |
 | `drop F7` or `F7` | lets a cloud go, which ends your turn |
 | `call F7` | drops it and calls the forecast: from hour 4, with a loose weight of 3 or less |
-| `undo` | takes back your last move, unless you've seen a new cloud since |
+| `undo` | takes back your last move, unless you've seen a new cloud or a rival has called since |
 | `next` or an empty line | begins the next day, after a forecast |
 | `look`, `hint`, `rules`, `help`, `quit` | `rules` has all the rules, on one screen |
 
@@ -55,12 +55,14 @@ if nobody takes it and no rival calls:
 ### Taking back a slip
 `undo` goes back one move and no further, and shows the table as it stood. It's free, you may use it
 as often as you like, and the rivals remember nothing of the move. But it never hides a cloud that
-you've seen, which would tell you some of the pouch or of a rival's hand. So:
+you've seen, which would tell you some of the pouch or of a rival's hand, and it never takes back a
+call. So:
 
-- **A take** from the sky can always be taken back, until you drop.
+- **A take** from the sky can always be taken back until you drop, even on your last turn.
 - **A draw** can't, since you've seen the top of the pouch.
 - **A drop** seldom can, since both rivals play at once and show what they drop. It can only if each
   dropped a cloud that the table had listed as "took and holds". Their turns are then undone too.
+  Once either rival has called, your drop is final, whatever they dropped.
 - **A call,** or a drop that ends the day, can't. A day that has been scored is final.
 
 ## What's proved
@@ -109,6 +111,7 @@ count as played. The gaps that they share are under [Where the proofs stop](#whe
   nothing.
 - A take can always be taken back, whatever questions or refused lines follow it. A draw never can,
   and nor can a move of a day that has been scored.
+- No undo takes back a call, whoever made it, so a drop is final if a rival has called since.
 - A drop can be taken back only if each cloud that a rival has dropped since is one that it had
   taken from the sky earlier that day. The exact rule, which goes by the "took and holds" rows, is
   only tested.
@@ -143,7 +146,7 @@ count as played. The gaps that they share are under [Where the proofs stop](#whe
   right clouds, sets, weather, scores and winner, in the right words, is only tested.
 - **After a move.** What a move does, and whether it can be undone, is proved as the move is made.
   That nothing alters this before you're asked again is only tested.
-- **Clues.** The rivals' open moves hint at their hands, even a call or a take that your undo takes
+- **Clues.** The rivals' open moves hint at their hands, even a take or a drop that your undo takes
   back. And the seed, which is printed at the start, fixes every deal, so playing it again shows you
   the cards.
 

@@ -9,7 +9,8 @@ pub const help = """
     take F7   take a cloud from the sky (or just F7)
     drop F7   let a cloud go, which ends your turn (or just F7)
     call F7   drop it, and call the forecast
-    undo      take back your last move, unless you've seen a new cloud since
+    undo      take back your last move, unless you've seen a new cloud or a rival
+              has called since (a take can always be taken back)
     look      show the table again
     hint      ask what an old giant would do
     next      begin the next day, after a forecast (or just an empty line)

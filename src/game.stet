@@ -229,6 +229,7 @@ fn Game.play(edit self, move: Move) -> List<Text> {
   spec from = old @today.history.size
   claim if succeeds {
     if @today.phase() is :over
+        or @today.caller != old @today.caller
         or tracking.shows_new_cloud(@today.history[from..], old @today.history) {
       @slip is none
     } else {
@@ -273,10 +274,11 @@ fn Game.play(edit self, move: Move) -> List<Text> {
   @today.play(move)
   rivals_play(edit @today)
 
-  // A scored day is final. And a cloud that you've seen never goes back into hiding, since you'd
-  // then know some of the pouch or of a rival's hand.
-  is_final =
-    @today.phase() is :over or tracking.shows_new_cloud(@today.history[told..], earlier.history)
+  // A scored day is final, and so is a call. And a cloud that you've seen never goes back into
+  // hiding, since you'd then know some of the pouch or of a rival's hand.
+  is_final = @today.phase() is :over
+    or @today.caller != earlier.caller
+    or tracking.shows_new_cloud(@today.history[told..], earlier.history)
   @slip = if is_final { none } else { Slip { move, earlier } }
 
   if @today.phase() is :dropping {

@@ -540,3 +540,13 @@ test "a drop is final once a rival has called, but a last take isn't" with scena
     expect printed.count(no_move) == 2 and printed.count("Taken back") == 1
   })
 }
+
+test "help says that a call makes a move final, and that a take never is" with scenarios {
+  with_tool(() => {
+    expect transcript(1, "help").contains("""
+        undo      take back your last move, unless you've seen a new cloud or a rival
+                  has called since (a take can always be taken back)
+        look
+      """)
+  })
+}
