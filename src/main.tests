@@ -1,4 +1,8 @@
 import server/scenarios { run_command }
+import ./commands
+import ./guide
+
+const farewell = "You knock out your pipe and go home.\n"
 
 fn with_tool(scene: fn()) { scenarios.run(main, autostart: false, scene) }
 
@@ -226,7 +230,6 @@ test "the game waits after a forecast, and quit leaves from there" with scenario
   with_tool(() => {
     day_one = "draw, drop M10, draw, drop A5, draw, drop H6, draw, call S7"
     two_lines = "Tomorrow: gale (a set needs five clouds or more).\nType next to begin day 2.\n"
-    farewell = "You knock out your pipe and go home.\n"
     expect transcript(13, "{day_one}, look, hint, draw, next day")
       .ends_with("\nTotal gloom: you -3, Grom 0, Hulda 0.\n{two_lines.repeat(5)}{farewell}")
   })
@@ -548,5 +551,141 @@ test "help says that a call makes a move final, and that a take never is" with s
                   has called since (a take can always be taken back)
         look
       """)
+  })
+}
+
+test "rules and help are followed by the question that was waiting" with scenarios {
+  with_tool(() => {
+    printed = transcript(1, "rules, help, draw, ?")
+    (pick, drop) = ("Nothing to take, so type draw.", "Which cloud will you drop?")
+    expect printed.contains("\n{pick}\n{guide.rules()}\n{pick}\n{commands.help}\n{pick}\nYou draw ")
+    expect printed.ends_with("\n{drop}\n{commands.help}\n{drop}\n{farewell}")
+  })
+}
+
+test "between two days, rules and help are followed by tomorrow's weather" with scenarios {
+  with_tool(() => {
+    day_one = "draw, drop M10, draw, drop A5, draw, drop H6, draw, call S7"
+    two_lines = "Tomorrow: gale (a set needs five clouds or more).\nType next to begin day 2.\n"
+    expect transcript(13, "{day_one}, rules, help, ", "--days 2").contains("""
+      {two_lines}{guide.rules()}
+      {two_lines}{commands.help}
+      {two_lines}
+      === Day 2 of 2. Grom leads. ===
+      Grom draws from the pouch and drops S11.
+      Hulda draws from the pouch and drops A11.
+
+      Hour 1 of 10
+      """)
+  })
+}
+
+test "a move that's out of turn or too early is refused, with the reason" with scenarios {
+  with_tool(() => {
+    printed = transcript(7, "drop A12, take F7, draw, draw, call A12, A12")
+    expect printed.contains("""
+      Nothing to take, so type draw.
+      First draw, or take a cloud from the sky.
+      Nothing to take, so type draw.
+      There's no F7 in the sky. Clouds thicken, so go by the Sky row.
+      Nothing to take, so type draw.
+      You draw M10.
+      """)
+    expect printed.contains("""
+      Which cloud will you drop?
+      You have your cloud for this turn. Now drop one.
+      Which cloud will you drop?
+      It's too early. Nobody calls the forecast before hour 4.
+      Which cloud will you drop?
+      You drop A12.
+      """)
+  })
+}
+
+test "a call is refused if it leaves too much, or if a rival has called" with scenarios {
+  with_tool(() => {
+    early = "draw, drop F12, draw, drop F8, draw, drop C4"
+    late = "draw, call V8, drop V8, take B14, call C9, drop C9"
+    printed = transcript(1837, "{early}, {late}", "--days 1")
+    expect printed.contains("""
+      That leaves a loose weight of 25, and a call needs 3 or less.
+      Which cloud will you drop?
+      You drop V8.
+      """)
+    expect printed.contains("""
+      The forecast has been called already. Just drop a cloud.
+      Which cloud will you drop?
+      You drop C9.
+      """)
+    expect printed.contains("\nTotal gloom: Hulda -5, you 22, Grom 37.\n")
+  })
+}
+
+test "with no call, dusk falls after hour 10" with scenarios {
+  with_tool(() => {
+    early = "draw, drop C12, draw, drop F12, draw, drop F8, draw, drop V10, draw, drop M9"
+    late = "draw, drop B8, take B11, drop H6, draw, drop A6, take H12, drop F6, draw, drop C5"
+    printed = transcript(39, "{early}, {late}", "--days 1 --weather gale")
+    expect printed.contains("\nHour 10: your last turn, unless a rival calls\n")
+    expect printed.ends_with("""
+      Hulda draws from the pouch and drops V12.
+        /// A14 bursts and soaks you.
+
+      Dusk falls. THE FORECAST
+      Over you: overcast, with drizzle later.
+        Front    V8 C9 F10 B11 H12
+        Loose    B3 A5 H5 S5  (weight 18)
+        Gloom    18 loose + 14 rain = 32
+      Over Grom: bright spells, some cloud.
+        Front    S1 V2 A3 S4 H5
+        Loose    B1 F1 C2 M2  (weight 6)
+        Gloom    6 loose + 12 rain = 18
+      Over Hulda: squally; bring the sheep in.
+        Loose    A1 F2 F3 H3 M3 A4 C4 B6 S9  (weight 35)
+        Gloom    35 loose + 12 rain = 47
+
+      Total gloom: Grom 18, you 32, Hulda 47.
+      Grom wins, and blows a smug smoke ring round the moon.
+
+      """)
+  })
+}
+
+test "a call on the day's last turn gives you an hour 11, and all three can tie" with scenarios {
+  with_tool(() => {
+    early = "draw, drop H10, draw, drop A10, draw, drop B8, draw, drop C10, draw, drop S8"
+    late = "draw, drop M10, draw, drop H9, draw, drop F11, take S7, drop B4, draw, drop S7"
+    printed = transcript(60, "{early}, {late}, draw, drop V3", "--days 1 --weather gale")
+    expect printed.contains("""
+      Hulda calls the forecast! The others get one last turn.
+
+      Hour 11: your last turn
+      """)
+    expect printed.contains("\nGrom draws from the pouch and drops F3.\n\nTHE FORECAST\n")
+    expect printed.ends_with("""
+        Gloom    1 loose + 20 rain - 5 for a right call = 16
+
+      Total gloom: you 16, Grom 16, Hulda 16.
+      All three tie. The valley calls it changeable.
+
+      """)
+  })
+}
+
+test "two giants with the least gloom share the win" with scenarios {
+  with_tool(() => {
+    typed = "draw, drop A10, draw, drop F10, draw, drop H11, take M6, drop V7, take H6, drop M2"
+    expect transcript(112, typed, "--days 1").ends_with("""
+      Total gloom: you 1, Grom 1, Hulda 3.
+      You and Grom share the win, and a pipe.
+
+      """)
+  })
+}
+
+test "a game of no days is refused, by the option's name" with scenarios {
+  with_tool(() => {
+    run = run_command("--seed 1 --days 0")
+    expect run.exit_code == 2 and run.stdout == "" and run.stderr.contains("--days")
   })
 }
