@@ -327,20 +327,6 @@ fn rivals_play(edit today: Day) {
   }
 }
 
-// A giant who makes both moves of a turn as `rivals.choose` says, be it a rival or a player who
-// follows the hints, keeps the cloud that they take. This is only proved, and never run.
-pub fn a_taken_cloud_is_kept(take today: Day) -> ProofOnly<Bool> fails nothing {
-  claim result
-
-  if today.phase() is not :picking { return proof_only(true) }
-  seen = view.of(today)
-  :grab(taken) = rivals.choose(seen) else return proof_only(true)
-  today.play(:grab(taken)) catch _ { return proof_only(false) }
-  prove identical(view.of(today), seen.if_taking(taken))
-  next = rivals.choose(view.of(today))
-  proof_only(next is :drop(let_go) | :call(let_go) and let_go != taken)
-}
-
 // Adds the day's scores to the totals, and reads out the forecast, which shows every hand.
 fn close_day(today: Day, edit gloom: [Int; 3]) -> List<Text> {
   proved require today.phase() is :over

@@ -1,6 +1,8 @@
 // How the program's giants choose their moves.
+part rivals_proofs
+
 import ./clouds { Cloud }
-import ./day { Day, Move }
+import ./day { Move }
 import ./prospects { point }
 import ./seats { Seat }
 import ./sets
@@ -38,26 +40,6 @@ spec fn can_call_with(seen: View, cloud: Cloud) -> Bool {
   seen.hand.size <= 10
     and seen.hand.has(cloud)
     and sets.unmatched_weight(day.without(seen.hand, cloud), seen.weather) <= 3
-}
-
-// A last turn is any turn after a call, or in hour 10, which follows the first 27.
-pub proof fn a_last_drop_leaves_the_least_gloom(today: Day, other: Cloud) {
-  require today.phase() is :dropping and today.hand(today.sky.over).has(other)
-  require today.caller is not none or today.turn >= 27
-
-  claim if choose(view.of(today)) is :drop(chosen) {
-    sets.unmatched_weight(day.without(today.hand(today.sky.over), chosen), today.weather)
-        + own_rain(today, chosen)
-      <= sets.unmatched_weight(day.without(today.hand(today.sky.over), other), today.weather)
-        + own_rain(today, other)
-  }
-}
-
-// What a cloud's rain costs the giant who drops it on a last turn. The sky is back over them only
-// if the day has three turns to run, and the cloud has to burst on just that third step.
-spec fn own_rain(today: Day, cloud: Cloud) -> Int {
-  (ceiling, price) = if today.weather is :downpour { (12, 4) } else { (14, 2) }
-  if today.ends_at - today.turn == 3 and cloud.height + 2 == ceiling { price } else { 0 }
 }
 
 // What a draw is expected to gain, which a cloud in the sky has to beat. A light hand has less to
