@@ -1,9 +1,13 @@
-// Words for the forecast at a day's end, and for the end of the game.
+// Words for a day's dawn, for the forecast at its end, and for the end of the game.
 import ./day { Day }
 import ./forecast { Score }
 import ./screen
 import ./seats { Seat }
 import ./weathers { Weather }
+
+pub fn dawn(number: Int, days: Int, leader: Seat) -> List<Text> {
+  ["", "=== Day {number} of {days}. {screen.does(leader, "lead")}. ==="]
+}
 
 table outlook(unmatched: Int) -> Str {
   0       => "glorious, not a stray cloud anywhere"

@@ -83,11 +83,9 @@ pub fn Game.opening(self) -> List<Text> uses nothing {
 
   claim never panics except ["deep recursion"]
 
-  [guide.welcome()] + dawn(@number, @days) + screen.table_for(view.of(@today))
-}
-
-fn dawn(number: Days, days: Days) -> List<Text> {
-  ["", "=== Day {number} of {days}. {screen.does(leader(number), "lead")}. ==="]
+  [guide.welcome()]
+    + bulletin.dawn(@number, @days, leader(@number))
+    + screen.table_for(view.of(@today))
 }
 
 pub fn Game.respond(edit self, line: Str) -> List<Text> uses nothing {
@@ -131,8 +129,7 @@ pub fn Game.respond(edit self, line: Str) -> List<Text> uses nothing {
   // It leaves no move to take back. Its reply is made from the move and your view before it.
   claim if typed is some(:undo) and old @slip is some(slip) {
     identical(self, Game { ..old self, today: slip.earlier, slip: none })
-      and result
-        == ["Taken back: {commands.line_for(slip.move)}."] + screen.table_for(view.of(slip.earlier))
+      and result == [screen.taken_back(slip.move)] + screen.table_for(view.of(slip.earlier))
   }
 
   // Only `next` changes the weather, and then to the one that was announced.
@@ -144,7 +141,7 @@ pub fn Game.respond(edit self, line: Str) -> List<Text> uses nothing {
   command = commands.parse(line, @today.phase())
   if command is some(:quit) {
     @is_over = true
-    return ["You knock out your pipe and go home."]
+    return [screen.farewell]
   }
 
   if @today.phase() is :over {
@@ -163,13 +160,10 @@ pub fn Game.respond(edit self, line: Str) -> List<Text> uses nothing {
     }
     some(:undo) => @undo()
     some(:look) => screen.table_for(seen)
-    some(:hint) => [
-      "The wind whispers: {commands.line_for(rivals.choose(seen))}",
-      screen.question(seen),
-    ]
+    some(:hint) => [screen.hint(rivals.choose(seen)), screen.question(seen)]
     some(:rules) => [guide.rules(), screen.question(seen)]
     some(:help) => [commands.help, screen.question(seen)]
-    else => ["The giants don't follow. Type help for the commands.", screen.question(seen)]
+    else => [screen.not_understood, screen.question(seen)]
   }
 }
 
@@ -199,7 +193,7 @@ fn Game.begin_day(edit self) -> List<Text> {
 
   // What you're told is made from your view alone.
   claim result
-    == dawn(@number, @days)
+    == bulletin.dawn(@number, @days, leader(@number))
       + screen.story(view.of(@today).history)
       + screen.table_for(view.of(@today))
 
@@ -207,7 +201,9 @@ fn Game.begin_day(edit self) -> List<Text> {
   rivals_play(edit today)
   @number += 1
   @today = today
-  dawn(@number, @days) + screen.story(@today.history) + screen.table_for(view.of(@today))
+  bulletin.dawn(@number, @days, leader(@number))
+    + screen.story(@today.history)
+    + screen.table_for(view.of(@today))
 }
 
 // Makes the player's move, and plays on until they're asked again or the day ends.
@@ -296,11 +292,10 @@ fn Game.play(edit self, move: Move) -> List<Text> {
 fn Game.undo(edit self) -> List<Text> {
   proved require not @is_over and @today.phase() is not :over
 
-  slip = @slip.take()
-    else return ["There's no move that you can take back.", screen.question(view.of(@today))]
+  slip = @slip.take() else return [screen.nothing_to_take_back, screen.question(view.of(@today))]
 
   @today = slip.earlier
-  ["Taken back: {commands.line_for(slip.move)}."] + screen.table_for(view.of(@today))
+  [screen.taken_back(slip.move)] + screen.table_for(view.of(@today))
 }
 
 fn rivals_play(edit today: Day) {

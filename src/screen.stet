@@ -1,4 +1,5 @@
-// Words for what happens at the table. Each function returns whole lines, without a last newline.
+// Words for what happens at the table: the lines that are printed, and phrases to build them from.
+// Nothing here ends with a newline.
 import ./clouds { Cloud, Kind }
 import ./commands
 import ./day { Event, Move, Refusal }
@@ -195,3 +196,11 @@ pub fn refusal(reason: Refusal) -> Text {
       "That leaves a loose weight of {weight}, and a call needs {day.most_to_call} or less."
   }
 }
+
+pub fn hint(move: Move) -> Text { "The wind whispers: {commands.line_for(move)}" }
+
+pub fn taken_back(move: Move) -> Text { "Taken back: {commands.line_for(move)}." }
+
+pub const nothing_to_take_back = "There's no move that you can take back."
+pub const not_understood = "The giants don't follow. Type help for the commands."
+pub const farewell = "You knock out your pipe and go home."

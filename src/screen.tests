@@ -288,3 +288,8 @@ test refusal {
   :already_called           => "The forecast has been called already. Just drop a cloud."
   :too_heavy(9)             => "That leaves a loose weight of 9, and a call needs 3 or less."
 }
+
+test "a hint and an undo name a move as you would type it" (move: Move) {
+  expect hint(move) == "The wind whispers: {commands.line_for(move)}"
+  expect taken_back(move) == "Taken back: {commands.line_for(move)}."
+}
