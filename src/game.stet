@@ -11,14 +11,11 @@ import ./guide
 import ./rivals
 import ./screen
 import ./seats { Seat }
-import ./tracking
+import ./undo { Slip }
 import ./view
 import ./weathers { Choice, Weather }
 
 pub type Days = Int where it >= 1, "must be at least 1"
-
-// A move of yours that can be taken back, and the day as it stood before it.
-type Slip { move: Move, earlier: Day }
 
 pub type Game {
   seed: u64,
@@ -220,32 +217,13 @@ fn Game.play(edit self, move: Move) -> List<Text> {
   claim if @today.phase() is not :over { @gloom == old @gloom }
   claim @seed == old @seed and @choice == old @choice
 
-  // Only this move can now be taken back, to the day just as it stood. Whether it can goes by what
-  // the whole table saw. A take always can.
-  spec from = old @today.history.size
-  claim if succeeds {
-    if @today.phase() is :over
-        or @today.caller != old @today.caller
-        or tracking.shows_new_cloud(@today.history[from..], old @today.history) {
-      @slip is none
-    } else {
-      @slip is some(slip) and slip.move == move and identical(slip.earlier, old @today)
-    }
-  }
-
+  // What can now be taken back goes by undo's rule. A take always can, and no undo hides a cloud.
+  claim if succeeds { identical(@slip, undo.slip_after(move, old @today, @today)) }
   claim if succeeds and move is :grab(_) { @slip is not none }
-
-  // No undo hides a cloud that you've just seen for the first time. You haven't drawn, and any
-  // cloud that a rival has dropped since is one that it had taken in the open.
-  claim if succeeds and @slip is not none {
-    move is not :draw and every event in @today.history[from..] {
-      if event is :dropped(seat, cloud) and seat is not :you {
-        (old @today.history).has(:grabbed(seat, cloud))
-      }
-    }
-  }
+  claim if succeeds and @slip is not none { undo.hides_nothing(move, old @today, @today) }
 
   // What you're told is made from your view alone. Only a forecast shows more, of a finished day.
+  spec from = old @today.history.size
   claim if succeeds {
     seen = view.of(@today)
     if seen.phase is not :over {
@@ -269,13 +247,7 @@ fn Game.play(edit self, move: Move) -> List<Text> {
   told = @today.history.size
   @today.play(move)
   rivals_play(edit @today)
-
-  // A scored day is final, and so is a call. And a cloud that you've seen never goes back into
-  // hiding, since you'd then know some of the pouch or of a rival's hand.
-  is_final = @today.phase() is :over
-    or @today.caller != earlier.caller
-    or tracking.shows_new_cloud(@today.history[told..], earlier.history)
-  @slip = if is_final { none } else { Slip { move, earlier } }
+  @slip = undo.slip_after(move, earlier, @today)
 
   if @today.phase() is :dropping {
     return [screen.picked_up(@today.hand(:you), move)] + screen.table_for(view.of(@today))

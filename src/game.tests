@@ -1,3 +1,5 @@
+import ./tracking
+
 // Follows every hint, and returns all that's printed.
 fn play_out(edit game: Game) -> List<Text> {
   var lines = game.opening()

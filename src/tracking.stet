@@ -26,16 +26,6 @@ pub fn tells_of(history: [Event], seat: Seat) -> Tells {
   tells
 }
 
-// Whether these events, of at most one turn for each giant, showed you a cloud that had been
-// hidden: one that you drew, or one that a rival dropped and wasn't known to hold.
-pub fn shows_new_cloud(events: [Event], earlier: [Event]) -> Bool {
-  events.any(event => match event {
-    :drew(seat) => seat is :you
-    :dropped(seat, cloud) => seat is not :you and not tells_of(earlier, seat).held.has(cloud)
-    else => false
-  })
-}
-
 // How likely a cloud is to suit the front that a giant took another for, by the gap between them.
 table front_appeal(gap: Int, weather: Weather) -> Int {
   _ | :fog  => 0

@@ -36,26 +36,3 @@ test "dropping a kind says that it isn't for a bank, and taking one says that it
   history.push(:grabbed(:you, cloud("F13")))
   expect tells_of(history, :you).appetite(cloud("F1"), :calm) == 8
 }
-
-// Grom holds the A3 that he took, and has let the F7 go again.
-fn is_new(event: Event) -> Bool {
-  earlier: List<Event> = [
-    :grabbed(:grom, cloud("F7")),
-    :grabbed(:grom, cloud("A3")),
-    :dropped(:grom, cloud("F7")),
-  ]
-  shows_new_cloud([event], earlier)
-}
-
-test is_new {
-  :drew(:you)                   => true
-  :drew(:grom)                  => false
-  :grabbed(:you, cloud("V2"))   => false
-  :dropped(:you, cloud("V2"))   => false
-  :dropped(:grom, cloud("A3"))  => false
-  :dropped(:grom, cloud("A4"))  => true
-  :dropped(:grom, cloud("F7"))  => true
-  :dropped(:hulda, cloud("A3")) => true
-  :called(:grom)                => false
-  :rained(:grom, cloud("V14"))  => false
-}
