@@ -25,11 +25,11 @@ pub type Game {
   today: Day,
   slip: Slip? = none,
   gloom: [Int; 3] = [0, 0, 0],
-  pub readonly is_over: Bool = false,
+  has_quit: Bool = false,
 }
   // The table shows the hand of whoever is to play, so the game only ever waits on your turn, or
-  // between two days.
-  claim @is_over or if @today.phase() is :over { @number < @days } else { @today.sky.over is :you }
+  // after a forecast.
+  claim @today.phase() is :over or @today.sky.over is :you
   claim @number <= @days
   claim @today.weather == weathers.on_day(@number, @seed, @choice)
 
@@ -50,6 +50,8 @@ pub fn Game.new(seed: u64, days: Days, choice: Choice? = none) -> Game {
 
   Game { seed, days, choice, today: deal(seed, 1, weathers.on_day(1, seed, choice)) }
 }
+
+pub fn Game.is_over(self) -> Bool { @has_quit or (@number == @days and @today.phase() is :over) }
 
 // A day's cards depend only on the seed and the day's number.
 fn deal(seed: u64, number: Days, weather: Weather) -> Day {
@@ -76,7 +78,7 @@ pub proof fn weather_never_changes_the_deal(seed: u64, number: Days, a: Weather,
 fn leader(number: Days) -> Seat { seats.after(:you, (number - 1) % 3) }
 
 pub fn Game.opening(self) -> List<Text> uses nothing {
-  require not @is_over and @today.phase() is not :over
+  require not @is_over() and @today.phase() is not :over
 
   claim never panics except ["deep recursion"]
 
@@ -86,7 +88,7 @@ pub fn Game.opening(self) -> List<Text> uses nothing {
 }
 
 pub fn Game.respond(edit self, line: Str) -> List<Text> uses nothing {
-  require not @is_over
+  require not @is_over()
 
   claim terminates
   claim never panics except ["deep recursion", add_gloom]
@@ -105,10 +107,10 @@ pub fn Game.respond(edit self, line: Str) -> List<Text> uses nothing {
   // A move is either made or refused by the rules, and nothing is added to the words for that.
   spec was_between_days = (old @today).phase() is :over
   claim if typed is some(:play(_)) and not was_between_days {
-    Game.play returned _ or Day.play failed _
+    Game.answer_move returned _ or Day.play failed _
   }
 
-  claim every Game.play(_, _) returned lines { result == lines }
+  claim every Game.answer_move(_, _) returned lines { result == lines }
   claim every Day.play(_, _) failed reason {
     result == [screen.refusal(reason), screen.question(view.of(old @today))]
   }
@@ -118,7 +120,7 @@ pub fn Game.respond(edit self, line: Str) -> List<Text> uses nothing {
     some(:play(move)) => (old @today).allows(move) or identical(self, old self)
     some(:next) => was_between_days and @number == old @number + 1
     some(:undo) => old @slip is not none or identical(self, old self)
-    some(:quit) => @is_over
+    some(:quit) => @is_over()
     else => identical(self, old self)
   }
 
@@ -137,7 +139,7 @@ pub fn Game.respond(edit self, line: Str) -> List<Text> uses nothing {
 
   command = commands.parse(line, @today.phase())
   if command is some(:quit) {
-    @is_over = true
+    @has_quit = true
     return [screen.farewell]
   }
 
@@ -152,7 +154,7 @@ pub fn Game.respond(edit self, line: Str) -> List<Text> uses nothing {
 
   seen = view.of(@today)
   match command {
-    some(:play(move)) => @play(move) catch reason {
+    some(:play(move)) => @answer_move(move) catch reason {
       [screen.refusal(reason), screen.question(seen)]
     }
     some(:undo) => @undo()
@@ -181,7 +183,7 @@ fn Game.announcement(self) -> List<Text> {
 
 // Deals the next day, and plays up to your first turn.
 fn Game.begin_day(edit self) -> List<Text> {
-  proved require not @is_over and @today.phase() is :over
+  proved require not @is_over() and @today.phase() is :over
 
   // No day is skipped, and it has the weather that was announced.
   claim @number == old @number + 1 and @today.weather == (old self).tomorrows_weather()
@@ -203,66 +205,87 @@ fn Game.begin_day(edit self) -> List<Text> {
     + screen.table_for(view.of(@today))
 }
 
-// Makes the player's move, and plays on until they're asked again or the day ends.
-fn Game.play(edit self, move: Move) -> List<Text> {
-  proved require not @is_over and @today.phase() is not :over
+// Makes your move, and tells you what came of it.
+fn Game.answer_move(edit self, move: Move) -> List<Text> {
+  proved require not @is_over() and @today.phase() is not :over
 
   claim succeeds == (old @today).allows(move)
   claim if fails { identical(self, old self) }
 
-  // No move begins a day. The game ends with its last one, and the totals only change as one
-  // closes.
-  claim @number == old @number and @days == old @days
-  claim @is_over == (@number == @days and @today.phase() is :over)
+  // No move begins a day, and the totals only change as one closes.
+  claim identical(self, Game { ..old self, today: @today, slip: @slip, gloom: @gloom })
   claim if @today.phase() is not :over { @gloom == old @gloom }
-  claim @seed == old @seed and @choice == old @choice
+
+  // What you're told is made from your view alone. Only a forecast shows more, of a finished day.
+  claim if succeeds {
+    seen = view.of(@today)
+    story = screen.story(seen.history[old @today.history.size..])
+    match seen.phase {
+      :dropping => result == [screen.picked_up(seen.hand, move)] + screen.table_for(seen)
+      :picking => result == story + screen.table_for(seen)
+      :over => last Game.close_day(ended) returned closing
+        and ended.today == @today
+        and result == story + closing
+    }
+  }
+
+  told = @today.history.size
+  @play(move)
+  if @today.phase() is :dropping {
+    return [screen.picked_up(@today.hand(:you), move)] + screen.table_for(view.of(@today))
+  }
+
+  story = screen.story(@today.history[told..])
+  story + if @today.phase() is :over { @close_day() } else { screen.table_for(view.of(@today)) }
+}
+
+// Makes your move, and plays on until you're asked again or the day ends.
+fn Game.play(edit self, move: Move) {
+  proved require @today.phase() is not :over
+
+  claim succeeds == (old @today).allows(move)
+  claim if fails { identical(self, old self) }
+  claim identical(self, Game { ..old self, today: @today, slip: @slip })
 
   // What can now be taken back goes by undo's rule. A take always can, and no undo hides a cloud.
   claim if succeeds { identical(@slip, undo.slip_after(move, old @today, @today)) }
   claim if succeeds and move is :grab(_) { @slip is not none }
   claim if succeeds and @slip is not none { undo.hides_nothing(move, old @today, @today) }
 
-  // What you're told is made from your view alone. Only a forecast shows more, of a finished day.
-  spec from = old @today.history.size
-  claim if succeeds {
-    seen = view.of(@today)
-    if seen.phase is not :over {
-      result
-        == if seen.phase is :dropping {
-          [screen.picked_up(seen.hand, move)] + screen.table_for(seen)
-        } else {
-          screen.story(seen.history[from..]) + screen.table_for(seen)
-        }
-    } else {
-      last close_day(ended, _) returned closing
-        and ended == @today
-        and result
-          == screen.story(ended.history[from..])
-            + closing
-            + if @is_over { [bulletin.verdict(@gloom)] } else { @announcement() }
-    }
-  }
-
   earlier = @today
-  told = @today.history.size
   @today.play(move)
   rivals_play(edit @today)
   @slip = undo.slip_after(move, earlier, @today)
+}
 
-  if @today.phase() is :dropping {
-    return [screen.picked_up(@today.hand(:you), move)] + screen.table_for(view.of(@today))
+// Adds the day's scores to the totals, and reads out the forecast, which shows every hand.
+fn Game.close_day(edit self) -> List<Text> {
+  proved require not @has_quit and @today.phase() is :over
+
+  claim identical(self, Game { ..old self, gloom: @gloom })
+  claim every seat: Seat {
+    if forecast.score(@today, seat) returns score {
+      @gloom[Int(seat)] == (old @gloom)[Int(seat)] + score.unmatched + score.rain + score.call
+    }
   }
 
-  var lines = screen.story(@today.history[told..])
-  if @today.phase() is not :over { return lines + screen.table_for(view.of(@today)) }
+  // The game ends with its last day. After any other, tomorrow's weather is announced.
+  claim @is_over() == (@number == @days)
+  claim if @is_over() {
+    result.last() == bulletin.verdict(@gloom)
+  } else {
+    result.last_items(2) == @announcement()
+  }
 
-  lines.append(close_day(@today, edit @gloom))
-  @is_over = @number == @days
-  lines + if @is_over { [bulletin.verdict(@gloom)] } else { @announcement() }
+  scores = forecast.scores(@today)
+  for at, score in scores { @gloom[at] = add_gloom(@gloom[at], score) }
+  bulletin.forecast_for(@today, scores)
+    + ["", bulletin.standings(@gloom)]
+    + if @is_over() { [bulletin.verdict(@gloom)] } else { @announcement() }
 }
 
 fn Game.undo(edit self) -> List<Text> {
-  proved require not @is_over and @today.phase() is not :over
+  proved require not @is_over() and @today.phase() is not :over
 
   slip = @slip.take() else return [screen.nothing_to_take_back, screen.question(view.of(@today))]
 
@@ -292,21 +315,6 @@ fn rivals_play(edit today: Day) {
     prove today.allows(move) by { cases move }
     today.play(move) catch _ { panic("a rival chose a forbidden move") }
   }
-}
-
-// Adds the day's scores to the totals, and reads out the forecast, which shows every hand.
-fn close_day(today: Day, edit gloom: [Int; 3]) -> List<Text> {
-  proved require today.phase() is :over
-
-  claim every seat: Seat {
-    if forecast.score(today, seat) returns score {
-      gloom[Int(seat)] == (old gloom)[Int(seat)] + score.unmatched + score.rain + score.call
-    }
-  }
-
-  scores = forecast.scores(today)
-  for at, score in scores { gloom[at] = add_gloom(gloom[at], score) }
-  bulletin.forecast_for(today, scores) + ["", bulletin.standings(gloom)]
 }
 
 // A game has no limit on its days, so this could overflow, after some 10^16 of them.

@@ -3,7 +3,7 @@ import ./tracking
 // Follows every hint, and returns all that's printed.
 fn play_out(edit game: Game) -> List<Text> {
   var lines = game.opening()
-  while not game.is_over {
+  while not game.is_over() {
     if game.today.phase() is :over { lines.append(game.respond("next")) }
     expect game.today.sky.over == :you
     hint = game.respond("hint")[0]
@@ -148,7 +148,7 @@ test "a day's deal doesn't depend on how the day before was played" (seed: u64) 
 
 test "a rival does hold each cloud that the table says it does" (seed: u64) {
   var game = Game.new(seed, 2)
-  while not game.is_over {
+  while not game.is_over() {
     for seat in Seat.all {
       (known, hand) = (tracking.tells_of(game.today.history, seat).held, game.today.hand(seat))
       expect known.all(cloud => known.count(one => one == cloud) <= hand.count(one => one == cloud))
@@ -173,7 +173,7 @@ test "when you follow the hints, nobody lets go the cloud that they've just take
 
 test "no line of a game is wider than 80 columns, however you play" (seed: u64) {
   var game = Game.new(seed, 3), rng = random.new(seed), printed = game.opening()
-  while not game.is_over {
+  while not game.is_over() {
     // Many of these are refused. Few of them take a cloud, so the sky gets crowded.
     seen = view.of(game.today)
     one = rng.choice(seen.hand + seen.sky) else panic("a hand isn't empty")
@@ -222,11 +222,11 @@ fn makes_move_final(reply: [Text], held: [Text]) -> Bool {
 // Follows the hints, and tries undo after every move. Returns how many drops it took back.
 fn undo_throughout(seed: u64, days: Days) -> Int {
   var game = Game.new(seed, days), held = List<Text>(), drops = 0
-  while not game.is_over {
+  while not game.is_over() {
     (line, look, before) = (best_line(game), game.respond("look"), copy game)
     if game.today.phase() is :picking { held = said_to_be_held(look) }
     reply = game.respond(line)
-    if game.is_over { break }
+    if game.is_over() { break }
     after = copy game
     if line != "next" and not makes_move_final(reply, held) {
       expect game.respond("undo") == ["Taken back: {line}."] + look

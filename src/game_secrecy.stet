@@ -12,8 +12,8 @@ spec fn look_alike_to_you(a: Game, b: Game) -> Bool {
     and a.number == b.number
     and a.days == b.days
     and a.gloom == b.gloom
-    and a.is_over == b.is_over
-    and (a.is_over
+    and a.is_over() == b.is_over()
+    and (a.is_over()
       or a.today.phase() is not :over
       or a.tomorrows_weather() == b.tomorrows_weather())
 }
@@ -29,18 +29,18 @@ spec fn slips_look_alike(a: Slip?, b: Slip?) -> Bool {
 }
 
 pub proof fn the_opening_shows_no_secret(a: Game, b: Game) {
-  require look_alike_to_you(a, b) and not a.is_over and a.today.phase() is not :over
+  require look_alike_to_you(a, b) and not a.is_over() and a.today.phase() is not :over
 
   claim if a.opening() returns one and b.opening() returns other { one == other }
 }
 
 // The reply to `look`, `hint`, `undo` or any other line that isn't a move or `next`. For those, see
-// the claims of `Game.respond`, `Game.play` and `Game.begin_day`.
+// the claims of `Game.respond`, `Game.answer_move` and `Game.begin_day`.
 pub fn an_answer_shows_no_secret(take a: Game, take b: Game, line: Str) -> ProofOnly<Bool>
     fails nothing {
   claim result
 
-  if a.is_over or b.is_over { return proof_only(true) }
+  if a.is_over() or b.is_over() { return proof_only(true) }
   spec were_alike = look_alike_to_you(a, b)
   spec command = commands.parse(line, a.today.phase())
   spec is_your_turn = a.today.phase() is not :over

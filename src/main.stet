@@ -24,7 +24,7 @@ fn main() -> u8 {
   var session = Game.new(seed, options.days, options.weather), input = io.stdin()
   say(["THE PIPE SMOKERS' WEATHER (seed {seed})"])
   say(session.opening())
-  while not session.is_over {
+  while not session.is_over() {
     line = input.read_line() catch e { return io.report(1, "weather: {e}") }
 
     // When the input ends, the player has left.
