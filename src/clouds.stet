@@ -51,3 +51,15 @@ pub fn full_pouch() -> List<Cloud> {
 
   pouch
 }
+
+// The hand with one copy of this cloud taken out.
+pub fn without(hand: [Cloud], cloud: Cloud) -> List<Cloud> {
+  require hand.has(cloud)
+
+  claim result.size == hand.size - 1
+  claim is_permutation(result + [cloud], hand)
+
+  var rest = copy hand
+  rest.remove(hand.find(cloud) else panic("the hand has this cloud"))
+  rest
+}

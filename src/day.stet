@@ -103,18 +103,6 @@ pub fn Day.phase(self) -> Phase {
   if @has_picked { :dropping } else if @turn < @ends_at { :picking } else { :over }
 }
 
-// The hand with one copy of this cloud taken out.
-pub fn without(hand: [Cloud], cloud: Cloud) -> List<Cloud> {
-  require hand.has(cloud)
-
-  claim result.size == hand.size - 1
-  claim is_permutation(result + [cloud], hand)
-
-  var rest = copy hand
-  rest.remove(hand.find(cloud) else panic("the hand has this cloud"))
-  rest
-}
-
 fn Day.refusal(self, move: Move) -> Refusal? {
   hand = @hand(@sky.over)
   match (@phase(), move) {
@@ -128,7 +116,7 @@ fn Day.refusal(self, move: Move) -> Refusal? {
     (:dropping, :call(cloud)) => {
       if hour_of(@turn) < first_hour_to_call { return :too_early }
       if @caller is not none { return :already_called }
-      weight = sets.unmatched_weight(without(hand, cloud), @weather)
+      weight = sets.unmatched_weight(clouds.without(hand, cloud), @weather)
       if weight <= most_to_call { none } else { :too_heavy(weight) }
     }
   }
@@ -147,7 +135,7 @@ pub spec fn Day.allows(self, move: Move) -> Bool {
       and held.has(cloud)
       and @turn >= 9
       and @caller is none
-      and sets.unmatched_weight(without(held, cloud), @weather) <= 3
+      and sets.unmatched_weight(clouds.without(held, cloud), @weather) <= 3
   }
 }
 
@@ -234,7 +222,7 @@ pub fn Day.play(edit self, move: Move) {
       @has_picked = true
     }
     :grab(cloud) => {
-      @sky.drifting = without(@sky.drifting, cloud)
+      @sky.drifting = clouds.without(@sky.drifting, cloud)
       @hands[Int(seat)].push(cloud)
       @history.push(:grabbed(seat, cloud))
       @has_picked = true
@@ -249,7 +237,7 @@ fn Day.end_turn(edit self, cloud: Cloud, is_call: Bool) {
   proved require not is_call or (@caller is none and @turn >= 9)
 
   seat = @sky.over
-  @hands[Int(seat)] = without(@hands[Int(seat)], cloud)
+  @hands[Int(seat)] = clouds.without(@hands[Int(seat)], cloud)
   @sky.drifting.push(cloud)
   @history.push(:dropped(seat, cloud))
   @has_picked = false

@@ -1,10 +1,9 @@
-import ./day
 import ./helpers { cards }
 
 test "on a last turn, the burden is the unmatched weight" (hand: [Cloud; 10]) {
   weather = each(Weather.all)
   for at, burden in burdens(hand, is_last_turn: true, weather: weather) {
-    expect burden == point * sets.unmatched_weight(day.without(hand, hand[at]), weather)
+    expect burden == point * sets.unmatched_weight(clouds.without(hand, hand[at]), weather)
   }
 }
 

@@ -39,7 +39,7 @@ pub fn choose(seen: View) -> Move uses nothing {
 spec fn can_call_with(seen: View, cloud: Cloud) -> Bool {
   seen.hand.size <= 10
     and seen.hand.has(cloud)
-    and sets.unmatched_weight(day.without(seen.hand, cloud), seen.weather) <= 3
+    and sets.unmatched_weight(clouds.without(seen.hand, cloud), seen.weather) <= 3
 }
 
 // What a draw is expected to gain, which a cloud in the sky has to beat. A light hand has less to
@@ -86,7 +86,7 @@ fn last_drop(seen: View) -> Cloud {
 }
 
 fn gloom_left(seen: View, cloud: Cloud) -> Int {
-  loose = sets.unmatched_weight(day.without(seen.hand, cloud), seen.weather)
+  loose = sets.unmatched_weight(clouds.without(seen.hand, cloud), seen.weather)
   loose * point + own_soaking(seen, cloud)
 }
 
@@ -135,7 +135,7 @@ fn best_call(seen: View) -> Cloud? {
   calling = seen.if_calling()
   ranks = List.filled_by(guesses.size, at => (guesses[at], cost_aloft(calling, seen.hand[at])))
   cloud = seen.hand[ranks.find_min_by(rank => rank) else panic("a hand isn't empty")]
-  if sets.unmatched_weight(day.without(seen.hand, cloud), seen.weather) <= nerve {
+  if sets.unmatched_weight(clouds.without(seen.hand, cloud), seen.weather) <= nerve {
     cloud
   } else {
     none

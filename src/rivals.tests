@@ -256,7 +256,7 @@ test "on a last turn, any giant takes M4 to cut their loose weight from 24 to 6"
 
 // The least loose weight that a drop can leave, by the rules of scoring.
 fn least_left(held: [Cloud], weather: Weather) -> Int {
-  left = held.map(one => sets.unmatched_weight(day.without(held, one), weather))
+  left = held.map(one => sets.unmatched_weight(clouds.without(held, one), weather))
   left.min() else panic("a hand isn't empty")
 }
 
@@ -314,7 +314,7 @@ test "on the day's very last turn, a giant drops what leaves the least loose wei
   }
 
   :drop(let_go) = choose(seen) else panic("the forecast has been called already")
-  expect sets.unmatched_weight(day.without(hand, let_go), weather) == least_left(hand, weather)
+  expect sets.unmatched_weight(clouds.without(hand, let_go), weather) == least_left(hand, weather)
 }
 
 // The first turn of hour 10, so a 12 that's dropped comes back to soak this giant.

@@ -23,9 +23,9 @@ pub proof fn a_last_drop_leaves_the_least_gloom(today: Day, other: Cloud) {
   require today.caller is not none or today.turn >= 27
 
   claim if choose(view.of(today)) is :drop(chosen) {
-    sets.unmatched_weight(day.without(today.hand(today.sky.over), chosen), today.weather)
+    sets.unmatched_weight(clouds.without(today.hand(today.sky.over), chosen), today.weather)
         + own_rain(today, chosen)
-      <= sets.unmatched_weight(day.without(today.hand(today.sky.over), other), today.weather)
+      <= sets.unmatched_weight(clouds.without(today.hand(today.sky.over), other), today.weather)
         + own_rain(today, other)
   }
 }

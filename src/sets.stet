@@ -1,4 +1,6 @@
 // Fronts and banks, and the arrangement of a hand that leaves the least unmatched weight.
+part sets_proofs
+
 import ./clouds { Cloud }
 import ./weathers { Weather }
 
@@ -69,6 +71,7 @@ pub proof fn any_cards_can_be_picked(picks: Picks, added: Int, at: Int) {
 
 pub fn picked(hand: [Cloud], picks: Picks) -> List<Cloud> {
   claim result == range_list(0, hand.size).filter(at => is_picked(picks, at)).map(at => hand[at])
+  claim result == picked_before(hand, picks, hand.size)
 
   var cards = List<Cloud>()
   for at, cloud in hand {
@@ -147,6 +150,9 @@ pub fn arrange(hand: [Cloud], weather: Weather) -> Arrangement {
 pub fn unmatched_weight(hand: [Cloud], weather: Weather) -> Int {
   require hand.size <= largest_hand
 
+  claim terminates
+  claim never panics except ["deep recursion"]
+
   // Some way to lay sets down leaves this much, and no way leaves less.
   claim any best: List<Picks> {
     can_lay(hand, whole(hand), best, weather)
@@ -160,6 +166,37 @@ pub fn unmatched_weight(hand: [Cloud], weather: Weather) -> Int {
   }
 
   weight(hand, arrange(hand, weather).loose)
+}
+
+// For each cloud of the hand, the unmatched weight that's left without it. One search for sets
+// serves them all, which is several times as fast as weighing each smaller hand by itself.
+pub fn left_by_each_drop(hand: [Cloud], weather: Weather) -> List<Int> {
+  require hand.size <= largest_hand
+
+  claim result.size == hand.size and every at in 0..hand.size {
+    result[at] == unmatched_weight(clouds.without(hand, hand[at]), weather)
+  }
+
+  possible = possible_sets(hand, weather)
+  hand.map(cloud => left_by_drop(hand, cloud, possible, weather))
+}
+
+fn left_by_drop(hand: [Cloud], cloud: Cloud, possible: [Picks], weather: Weather) -> Int {
+  require hand.size <= largest_hand
+  proved require hand.has(cloud) and lists_the_sets(hand, whole(hand), possible, weather)
+
+  claim result == unmatched_weight(clouds.without(hand, cloud), weather)
+
+  gap = hand.find(cloud) else panic("the hand has this cloud")
+  best = lightest(hand, whole(hand) & ~(u16(1) << gap), possible, weather)
+
+  // Whichever way is best for the one can be laid down in the other, and leaves as much.
+  spec rest = clouds.without(hand, cloud)
+  prove has_gap(hand, rest, gap)
+  prove (whole(hand) & ~(u16(1) << gap)) == opened(whole(rest), gap)
+  proof laid_in_the_rest(hand, rest, gap, whole(rest), best.sets, weather)
+  proof laid_in_the_hand(hand, rest, gap, whole(rest), arrange(rest, weather).sets, weather)
+  weight(hand, best.loose)
 }
 
 // A set comes before those that are part of it, so that a long set isn't split for no gain.

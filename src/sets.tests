@@ -102,6 +102,12 @@ test "and that of any nine clouds" (hand: [Cloud; 9]) {
   expect unmatched_weight(hand, weather) == plain_least(hand, [], [], weather)
 }
 
+test "weighing every drop at once agrees with weighing each by itself" (hand: [Cloud; 10]) {
+  weather = each(Weather.all)
+  expect left_by_each_drop(hand, weather)
+    == hand.map(one => unmatched_weight(clouds.without(hand, one), weather))
+}
+
 test "every choice of heights is a front just if it's enough in a row, and not in fog" {
   weather = each(Weather.all)
   ladder = cards("A7 B14 C1 F8 H3 M12 S5 V10 A2 B9 C13 F4 H11 M6")

@@ -18,7 +18,7 @@ pub fn tells_of(history: [Event], seat: Seat) -> Tells {
       tells.held.push(cloud)
       tells.spurned.retain(kind => kind != cloud.kind)
     } else if event is :dropped(who, cloud) and who == seat {
-      if tells.held.has(cloud) { tells.held = day.without(tells.held, cloud) }
+      if tells.held.has(cloud) { tells.held = clouds.without(tells.held, cloud) }
       _ = tells.spurned.push_unique(cloud.kind)
     }
   }

@@ -43,7 +43,7 @@ pub fn View.if_taking(self, cloud: Cloud) -> View {
   View {
     ..self,
     hand: @hand + [cloud],
-    sky: day.without(@sky, cloud),
+    sky: clouds.without(@sky, cloud),
     phase: :dropping,
     history: @history + [:grabbed(@seat, cloud)],
   }
