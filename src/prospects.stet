@@ -18,41 +18,39 @@ type Cost = Int where 0 <= it <= dearest
 // Cards that are a set or may become one, and how much of their cost that's likely to save.
 data Group { picks: Picks, saving: Cost }
 
-// For each card of the hand, the burden that's left if that card is dropped. On a last turn,
-// nothing more can be collected, so it's just the unmatched weight.
-pub fn burdens(hand: [Cloud], is_last_turn: Bool, weather: Weather) -> List<Int> {
+// For each card of the hand, the burden that's left if that card is dropped, with turns to come.
+pub fn burdens(hand: [Cloud], weather: Weather) -> List<Int> {
   require hand.size <= sets.largest_hand
 
   claim result.size == hand.size and every burden in result { -3 * dearest <= burden <= dearest }
 
-  groups = groups_in(hand, is_last_turn, weather)
-  total = cost(hand, is_last_turn)
+  groups = groups_in(hand, weather)
+  total = cost(hand)
   List.filled_by(hand.size, at => {
     kept = groups.filter(group => not sets.is_picked(group.picks, at))
-    total - cost([hand[at]], is_last_turn) - best_saving(kept, weather)
+    total - cost([hand[at]]) - best_saving(kept, weather)
   })
 }
 
-fn cost(cards: [Cloud], is_last_turn: Bool) -> Cost {
+fn cost(cards: [Cloud]) -> Cost {
   require cards.size <= sets.largest_hand
 
-  point * cards.sum(cloud => cloud.height + if is_last_turn { 0 } else { nuisance })
+  point * cards.sum(cloud => cloud.height + nuisance)
 }
 
-fn groups_in(hand: [Cloud], is_last_turn: Bool, weather: Weather) -> List<Group> {
+fn groups_in(hand: [Cloud], weather: Weather) -> List<Group> {
   require hand.size <= sets.largest_hand
 
   claim never panics
 
-  fewest = if is_last_turn { weather.smallest_set } else { 2 }
   var groups = List<Group>()
   for picks in 0..=sets.whole(hand) {
-    if picks.count_ones() < fewest { continue }
+    if picks.count_ones() < 2 { continue }
     cards = sets.picked(hand, picks)
     prove any at in 0..hand.size { sets.is_picked(picks, at) }
     percent = chance_of_a_set(cards, weather)
     if percent > 0 {
-      groups.push(Group { picks, saving: cost(cards, is_last_turn) * percent / 100 })
+      groups.push(Group { picks, saving: cost(cards) * percent / 100 })
     }
   }
 

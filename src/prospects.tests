@@ -1,18 +1,5 @@
 import ./helpers { cards }
 
-test "on a last turn, the burden is the unmatched weight" (hand: [Cloud; 10]) {
-  weather = each(Weather.all)
-  for at, burden in burdens(hand, is_last_turn: true, weather: weather) {
-    expect burden == point * sets.unmatched_weight(clouds.without(hand, hand[at]), weather)
-  }
-}
-
-test "three in a row are worth keeping, until the last turn" {
-  hand = cards("A10 B11 C12 F5")
-  expect burdens(hand, is_last_turn: false, weather: :calm).find_min_by(burden => burden) == 3
-  expect burdens(hand, is_last_turn: true, weather: :calm).find_min_by(burden => burden) == 2
-}
-
 fn chance_of(names: Str, weather: Weather) -> Int { chance_of_a_set(cards(names), weather) }
 
 test chance_of {
@@ -38,5 +25,6 @@ test chance_of {
 
 test "in fog, clouds of different kinds are worth nothing together" (heights: [clouds.Height; 8]) {
   hand = List.filled_by(8, at => Cloud { kind: clouds.Kind.all[at], height: heights[at] })
-  expect groups_in(hand, each(false, true), :fog).is_empty()
+  expect groups_in(hand, :fog).is_empty()
+  expect sets.unmatched_weight(hand, :fog) == heights.sum()
 }

@@ -46,13 +46,20 @@ spec fn can_call_with(seen: View, cloud: Cloud) -> Bool {
 // gain.
 fn draw_gain(burden: Int) -> Int { min(7 * point, burden / 3) }
 
+// For each cloud of the hand, the burden that's left without it. On a last turn nothing more can be
+// collected, so there's no need to guess: it's the unmatched weight.
+fn burdens_of(hand: [Cloud], seen: View) -> List<Int> {
+  if not seen.is_last_turn() { return prospects.burdens(hand, seen.weather) }
+  sets.left_by_each_drop(hand, seen.weather).map(left => left * point)
+}
+
 fn pick(seen: View) -> Move {
   claim result is :draw or (result is :grab(cloud) and seen.sky.has(cloud))
   claim if result is :grab(cloud) { would_keep(seen, cloud) }
 
   var choice = Move.draw, best_gain = 0
   for cloud in seen.sky {
-    burdens = prospects.burdens(copy seen.hand + [cloud], seen.is_last_turn(), seen.weather)
+    burdens = burdens_of(copy seen.hand + [cloud], seen)
     as_it_is = burdens[seen.hand.size]
     at_best = burdens.min() else panic("a hand isn't empty")
     gain = as_it_is - at_best + own_soaking(seen, cloud)
@@ -74,20 +81,19 @@ fn would_keep(seen: View, cloud: Cloud) -> Bool {
 fn discard(seen: View) -> Move {
   if seen.are_calls_open() and best_call(seen) is some(cloud) { return :call(cloud) }
   if seen.is_last_turn() { return :drop(last_drop(seen)) }
-  burdens = prospects.burdens(seen.hand, is_last_turn: false, weather: seen.weather)
+  burdens = burdens_of(seen.hand, seen)
   costs = List.filled_by(burdens.size, at => burdens[at] + cost_aloft(seen, seen.hand[at]))
   :drop(seen.hand[costs.find_min_by(cost => cost) else panic("a hand isn't empty")])
 }
 
 // A giant's own gloom comes first, and what a cloud does to the others only settles a tie.
 fn last_drop(seen: View) -> Cloud {
-  ranks = seen.hand.map(cloud => (gloom_left(seen, cloud), cost_to_offer(seen, cloud)))
-  seen.hand[ranks.find_min_by(rank => rank) else panic("a hand isn't empty")]
-}
+  burdens = burdens_of(seen.hand, seen)
+  ranks = List.filled_by(burdens.size, at => {
+    (burdens[at] + own_soaking(seen, seen.hand[at]), cost_to_offer(seen, seen.hand[at]))
+  })
 
-fn gloom_left(seen: View, cloud: Cloud) -> Int {
-  loose = sets.unmatched_weight(clouds.without(seen.hand, cloud), seen.weather)
-  loose * point + own_soaking(seen, cloud)
+  seen.hand[ranks.find_min_by(rank => rank) else panic("a hand isn't empty")]
 }
 
 // What this cloud may do once it's dropped, to this giant or to the others.
@@ -122,22 +128,15 @@ fn soon_soaks(seen: View, cloud: Cloud) -> Seat? {
   if sky.after(cloud, 6, seen.weather) is none { seen.rain_target(cloud) } else { none }
 }
 
-// The cloud to drop with a call, if the hand is light enough for this giant's nerve. The guess only
-// proposes a cloud. What it leaves is then weighed by the rules, so a bad guess can't be a foul.
+// The cloud to drop with a call, if the hand is light enough for this giant's nerve.
 fn best_call(seen: View) -> Cloud? {
   claim if result is some(cloud) { can_call_with(seen, cloud) }
 
-  nerve = temper_of(seen.seat).calls_with
-  guesses = prospects.burdens(seen.hand, is_last_turn: true, weather: seen.weather)
-  if guesses.all(guess => guess > nerve * point) { return none }
+  left = sets.left_by_each_drop(seen.hand, seen.weather)
+  if left.all(weight => weight > temper_of(seen.seat).calls_with) { return none }
 
   // Of the clouds that leave the least, let go the one that does the least harm aloft.
   calling = seen.if_calling()
-  ranks = List.filled_by(guesses.size, at => (guesses[at], cost_aloft(calling, seen.hand[at])))
-  cloud = seen.hand[ranks.find_min_by(rank => rank) else panic("a hand isn't empty")]
-  if sets.unmatched_weight(clouds.without(seen.hand, cloud), seen.weather) <= nerve {
-    cloud
-  } else {
-    none
-  }
+  ranks = List.filled_by(left.size, at => (left[at], cost_aloft(calling, seen.hand[at])))
+  seen.hand[ranks.find_min_by(rank => rank) else panic("a hand isn't empty")]
 }

@@ -254,6 +254,24 @@ test "on a last turn, any giant takes M4 to cut their loose weight from 24 to 6"
     == :grab(cloud("M4"))
 }
 
+// Your view with this many turns to follow.
+fn with_turns_after(turns_after: Int, weather: Weather) -> View {
+  View { ..view.of(staged(nearly, nearly, nearly, draws: "F1", weather: weather)), turns_after }
+}
+
+test "on a last turn, the burden is the unmatched weight" (hand: [Cloud; 10]) {
+  weather = each(Weather.all)
+  for at, burden in burdens_of(hand, with_turns_after(2, weather)) {
+    expect burden == point * sets.unmatched_weight(clouds.without(hand, hand[at]), weather)
+  }
+}
+
+test "three in a row are worth keeping, until the last turn" {
+  hand = cards("A10 B11 C12 F5")
+  expect burdens_of(hand, with_turns_after(3, :calm)).find_min_by(burden => burden) == 3
+  expect burdens_of(hand, with_turns_after(2, :calm)).find_min_by(burden => burden) == 2
+}
+
 // The least loose weight that a drop can leave, by the rules of scoring.
 fn least_left(held: [Cloud], weather: Weather) -> Int {
   left = held.map(one => sets.unmatched_weight(clouds.without(held, one), weather))
