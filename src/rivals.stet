@@ -1,4 +1,4 @@
-// How the program's giants choose their moves.
+// How the program's giants choose their moves. A hint is the move that's chosen here for your seat.
 part rivals_proofs
 
 import ./clouds { Cloud }
@@ -10,8 +10,6 @@ import ./sky
 import ./tracking
 import ./view { View }
 
-fn soaking(seen: View) -> Int { seen.weather.per_soaking * point }
-
 // Caution is what a giant will pay to deny one unit of a rival's appetite, and spite is what
 // they'll pay to aim a cloud's rain at a rival, in percent of what the soaking costs.
 table Temper | caution: Int | spite: Int | calls_with: Int {
@@ -19,8 +17,10 @@ table Temper | caution: Int | spite: Int | calls_with: Int {
   wary       | 10           | 25         | 1
 }
 
-fn temper_of(seat: Seat) -> Temper {
-  if seat is :grom { :stormy } else { :wary }
+table temper_of(seat: Seat) -> Temper {
+  :grom  => :stormy
+  :hulda => :wary
+  :you   => :wary  // The hints play as Hulda would.
 }
 
 pub fn choose(seen: View) -> Move uses nothing {
@@ -49,6 +49,13 @@ fn draw_gain(burden: Int) -> Int { min(7 * point, burden / 3) }
 // For each cloud of the hand, the burden that's left without it. On a last turn nothing more can be
 // collected, so there's no need to guess: it's the unmatched weight.
 fn burdens_of(hand: [Cloud], seen: View) -> List<Int> {
+  claim result.size == hand.size
+  claim if seen.is_last_turn() {
+    every at in 0..hand.size {
+      result[at] == point * sets.unmatched_weight(clouds.without(hand, hand[at]), seen.weather)
+    }
+  }
+
   if not seen.is_last_turn() { return prospects.burdens(hand, seen.weather) }
   sets.left_by_each_drop(hand, seen.weather).map(left => left * point)
 }
@@ -62,7 +69,7 @@ fn pick(seen: View) -> Move {
     burdens = burdens_of(copy seen.hand + [cloud], seen)
     as_it_is = burdens[seen.hand.size]
     at_best = burdens.min() else panic("a hand isn't empty")
-    gain = as_it_is - at_best + own_soaking(seen, cloud)
+    gain = as_it_is - at_best + cost_aloft(seen, cloud).own
     if gain > max(best_gain, draw_gain(as_it_is)) and would_keep(seen, cloud) {
       choice = :grab(cloud)
       best_gain = gain
@@ -82,7 +89,7 @@ fn discard(seen: View) -> Move {
   if seen.are_calls_open() and best_call(seen) is some(cloud) { return :call(cloud) }
   if seen.is_last_turn() { return :drop(last_drop(seen)) }
   burdens = burdens_of(seen.hand, seen)
-  costs = List.filled_by(burdens.size, at => burdens[at] + cost_aloft(seen, seen.hand[at]))
+  costs = List.filled_by(burdens.size, at => burdens[at] + cost_aloft(seen, seen.hand[at]).total())
   :drop(seen.hand[costs.find_min_by(cost => cost) else panic("a hand isn't empty")])
 }
 
@@ -90,42 +97,11 @@ fn discard(seen: View) -> Move {
 fn last_drop(seen: View) -> Cloud {
   burdens = burdens_of(seen.hand, seen)
   ranks = List.filled_by(burdens.size, at => {
-    (burdens[at] + own_soaking(seen, seen.hand[at]), cost_to_offer(seen, seen.hand[at]))
+    aloft = cost_aloft(seen, seen.hand[at])
+    (burdens[at] + aloft.own, aloft.others)
   })
 
   seen.hand[ranks.find_min_by(rank => rank) else panic("a hand isn't empty")]
-}
-
-// What this cloud may do once it's dropped, to this giant or to the others.
-fn cost_aloft(seen: View, cloud: Cloud) -> Int {
-  own_soaking(seen, cloud) + cost_to_offer(seen, cloud)
-}
-
-fn own_soaking(seen: View, cloud: Cloud) -> Int {
-  if soon_soaks(seen, cloud) == seen.seat { soaking(seen) } else { 0 }
-}
-
-// A cloud may feed a rival, as it will be when it reaches them, or soak one, which is a gain.
-fn cost_to_offer(seen: View, cloud: Cloud) -> Int {
-  // However long the history is, adding to this can't overflow.
-  claim -soaking(seen) <= result <= 1 << 60
-
-  temper = temper_of(seen.seat)
-  var cost = 0
-  for steps in 1..=2 {
-    if seen.on_arrival(cloud, steps) is some(offered) {
-      tells = tracking.tells_of(seen.history, seats.after(seen.seat, steps))
-      cost += temper.caution * tells.appetite(offered, seen.weather)
-    }
-  }
-
-  target = soon_soaks(seen, cloud) else return cost
-  if target == seen.seat { cost } else { cost - soaking(seen) * temper.spite / 100 }
-}
-
-// A low cloud has far to go, and is likely to be taken or to outlast the day, so it's no threat.
-fn soon_soaks(seen: View, cloud: Cloud) -> Seat? {
-  if sky.after(cloud, 6, seen.weather) is none { seen.rain_target(cloud) } else { none }
 }
 
 // The cloud to drop with a call, if the hand is light enough for this giant's nerve.
@@ -137,6 +113,49 @@ fn best_call(seen: View) -> Cloud? {
 
   // Of the clouds that leave the least, let go the one that does the least harm aloft.
   calling = seen.if_calling()
-  ranks = List.filled_by(left.size, at => (left[at], cost_aloft(calling, seen.hand[at])))
+  ranks = List.filled_by(left.size, at => (left[at], cost_aloft(calling, seen.hand[at]).total()))
   seen.hand[ranks.find_min_by(rank => rank) else panic("a hand isn't empty")]
+}
+
+// What a giant reckons that a cloud in the sky will cost them: by raining on them, and by what it
+// does to the others. Feeding a rival is a cost, and soaking one is a gain.
+data Aloft { own: Int, others: Int }
+
+fn Aloft.total(self) -> Int { @own + @others }
+
+fn cost_aloft(seen: View, cloud: Cloud) -> Aloft {
+  claim -seen.weather.per_soaking * point <= result.others <= 1 << 60
+
+  soaking = seen.weather.per_soaking * point
+  feeding = cost_of_feeding(seen, cloud)
+  match soon_soaks(seen, cloud) {
+    none => Aloft { own: 0, others: feeding }
+    some(target) if target == seen.seat => Aloft { own: soaking, others: feeding }
+    some(_) => Aloft { own: 0, others: feeding - soaking * temper_of(seen.seat).spite / 100 }
+  }
+}
+
+// Each rival's appetite is for the cloud as it will be when it reaches them.
+fn cost_of_feeding(seen: View, cloud: Cloud) -> Int {
+  // However long the history is, adding to this can't overflow.
+  claim 0 <= result <= 1 << 60
+
+  var cost = 0
+  for steps in 1..=2 {
+    if seen.on_arrival(cloud, steps) is some(offered) {
+      tells = tracking.tells_of(seen.history, seats.after(seen.seat, steps))
+      cost += temper_of(seen.seat).caution * tells.appetite(offered, seen.weather)
+    }
+  }
+
+  cost
+}
+
+// Rain only counts if it's due within two rounds of the table. Before any later rain, every giant
+// has two chances to take the cloud and the day may well end, so it's no threat yet.
+const turns_of_foresight = 2 * 3
+
+fn soon_soaks(seen: View, cloud: Cloud) -> Seat? {
+  if sky.turns_to_rain(cloud, seen.weather) > turns_of_foresight { return none }
+  seen.rain_target(cloud)
 }

@@ -128,8 +128,8 @@ test "in a downpour, a giant keeps 3 more to dodge a soaking, but not 5" {
 
 test "Grom will pay 1.5 to soak a rival, and 3 in a downpour" {
   seen = View { ..view.of(staged(nearly, nearly, nearly, draws: "F1")), seat: :grom }
-  expect cost_aloft(seen, cloud("V11")) == -15
-  expect cost_aloft(View { ..seen, weather: :downpour }, cloud("V11")) == -30
+  expect cost_aloft(seen, cloud("V11")).total() == -15
+  expect cost_aloft(View { ..seen, weather: :downpour }, cloud("V11")).total() == -30
 }
 
 test "a rival doesn't call with the cloud that soaks it, when another does as well" {

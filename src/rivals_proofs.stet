@@ -22,11 +22,11 @@ pub proof fn a_last_drop_leaves_the_least_gloom(today: Day, other: Cloud) {
   require today.phase() is :dropping and today.hand(today.sky.over).has(other)
   require today.caller is not none or today.turn >= 27
 
-  claim if choose(view.of(today)) is :drop(chosen) {
-    sets.unmatched_weight(clouds.without(today.hand(today.sky.over), chosen), today.weather)
-        + own_rain(today, chosen)
-      <= sets.unmatched_weight(clouds.without(today.hand(today.sky.over), other), today.weather)
-        + own_rain(today, other)
+  spec held = today.hand(today.sky.over)
+  claim if choose(view.of(today)) returns :drop(chosen)
+      and sets.unmatched_weight(clouds.without(held, chosen), today.weather) returns left
+      and sets.unmatched_weight(clouds.without(held, other), today.weather) returns other_left {
+    left + own_rain(today, chosen) <= other_left + own_rain(today, other)
   }
 }
 

@@ -177,6 +177,8 @@ pub fn left_by_each_drop(hand: [Cloud], weather: Weather) -> List<Int> {
     result[at] == unmatched_weight(clouds.without(hand, hand[at]), weather)
   }
 
+  claim every left in result { 0 <= left <= largest_hand * clouds.highest }
+
   possible = possible_sets(hand, weather)
   hand.map(cloud => left_by_drop(hand, cloud, possible, weather))
 }
@@ -186,6 +188,7 @@ fn left_by_drop(hand: [Cloud], cloud: Cloud, possible: [Picks], weather: Weather
   proved require hand.has(cloud) and lists_the_sets(hand, whole(hand), possible, weather)
 
   claim result == unmatched_weight(clouds.without(hand, cloud), weather)
+  claim 0 <= result <= largest_hand * clouds.highest
 
   gap = hand.find(cloud) else panic("the hand has this cloud")
   best = lightest(hand, whole(hand) & ~(u16(1) << gap), possible, weather)
