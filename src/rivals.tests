@@ -7,6 +7,53 @@ import ./weathers { Weather }
 
 fn next_move(today: Day) -> Move { choose(view.of(today)) }
 
+// The turns of a day that these tests look at. The last five are last turns.
+table Stage         | turn: Int | turns_after: Int | is_called: Bool {
+  start_of_day      | 0         | 29               | false
+  middle_of_hour_4  | 10        | 19               | false
+  end_of_hour_9     | 26        | 3                | false
+  start_of_hour_10  | 27        | 2                | false
+  middle_of_hour_10 | 28        | 1                | false
+  end_of_hour_10    | 29        | 0                | false
+  first_after_call  | 10        | 1                | true
+  second_after_call | 11        | 0                | true
+}
+
+// With ten clouds in the hand, the giant is to drop one, and otherwise to pick one up.
+fn view_at(
+  stage: Stage,
+  seat: Seat,
+  hand: [Cloud],
+  aloft: [Cloud] = [],
+  history: [Event] = [],
+  weather: Weather = :calm,
+) -> View {
+  View {
+    weather,
+    seat,
+    hand,
+    sky: aloft,
+    phase: if hand.size == 10 { :dropping } else { :picking },
+    turn: stage.turn,
+    turns_after: stage.turns_after,
+    caller: if stage.is_called { seats.after(seat, stage.turns_after + 1) } else { none },
+    history,
+  }
+}
+
+fn choice_at(
+  stage: Stage,
+  seat: Seat,
+  hand: Str,
+  aloft: Str = "",
+  history: [Event] = [],
+  weather: Weather = :calm,
+) -> Move {
+  choose(view_at(stage, seat, cards(hand), cards(aloft), history, weather))
+}
+
+const two_banks = "B1 B1 B1 B1 C14 C14 C14 C14"
+
 test "a rival takes the cloud that finishes a set, and calls" {
   var today = at_hour_four(scattered, nearly, scattered, draws: "F1")
   pass(edit today)
@@ -30,17 +77,7 @@ test "a rival leaves a useless cloud, and drops its heaviest stray" {
 
 // Both sets are made, and one of the two strays has to go.
 fn choice_between(strays: Str, seat: Seat, history: [Event], weather: Weather = :calm) -> Move {
-  choose(View {
-    weather,
-    seat,
-    hand: cards("B1 B1 B1 B1 C14 C14 C14 C14 {strays}"),
-    sky: [],
-    phase: :dropping,
-    turn: 10,
-    turns_after: 19,
-    caller: none,
-    history,
-  })
+  choice_at(:middle_of_hour_4, seat, "{two_banks} {strays}", "", history, weather)
 }
 
 test "a rival holds back the kind that you collect" {
@@ -57,20 +94,9 @@ test "in fog, a rival defends against your bank, and not against a front" {
   expect choice_between("A6 F5", :hulda, took, :fog) == :drop(cloud("F5"))
 }
 
-// A giant's choice on the first turn of a day. With ten clouds in the hand, that's a drop.
+// Any giant's choice on the first turn of a day.
 fn early_choice(hand: Str, aloft: Str, weather: Weather) -> Move {
-  held = cards(hand)
-  choose(View {
-    weather,
-    seat: each(Seat.all),
-    hand: held,
-    sky: cards(aloft),
-    phase: if held.size == 10 { :dropping } else { :picking },
-    turn: 0,
-    turns_after: 29,
-    caller: none,
-    history: [],
-  })
+  choice_at(:start_of_day, each(Seat.all), hand, aloft, weather: weather)
 }
 
 test "in fog, a giant takes a cloud for a bank, and not for a front" {
@@ -127,7 +153,7 @@ test "in a downpour, a giant keeps 3 more to dodge a soaking, but not 5" {
 }
 
 test "Grom will pay 1.5 to soak a rival, and 3 in a downpour" {
-  seen = View { ..view.of(staged(nearly, nearly, nearly, draws: "F1")), seat: :grom }
+  seen = view_at(:start_of_day, :grom, cards(nearly))
   expect cost_aloft(seen, cloud("V11")).total() == -15
   expect cost_aloft(View { ..seen, weather: :downpour }, cloud("V11")).total() == -30
 }
@@ -172,104 +198,52 @@ test "a rival with a cloud to spare in each set never has its call rain on it" (
   })
 
   hand.insert(twelve_at % 10, cloud("C12"))
-  turn = each(10, 28, 29)
-  seen = View {
-    weather: :calm,
-    seat: each(Seat.grom, :hulda),
-    hand,
-    sky: [],
-    phase: :dropping,
-    turn,
-    turns_after: 29 - turn,
-    caller: none,
-    history: [],
-  }
-
-  move = choose(seen)
+  stage = each(Stage.middle_of_hour_4, :middle_of_hour_10, :end_of_hour_10)
+  move = choose(view_at(stage, each(Seat.grom, :hulda), hand))
   expect move is :call(let_go) and (let_go.height != 12 or heights.all(height => height == 12))
 }
 
 test "the threat of a soaking tips a rival into taking a cloud" {
   // Either cloud would complete a bank, and save as much as the other. Only the 12 is due on Grom.
-  seen = View {
-    weather: :calm,
-    seat: :grom,
-    hand: cards("B1 B1 B1 B1 B1 C2 C5 C8 V8"),
-    sky: cards("C11 C12"),
-    phase: :picking,
-    turn: 10,
-    turns_after: 19,
-    caller: none,
-    history: [],
-  }
-
-  expect choose(seen) == :grab(cloud("C12"))
-}
-
-// A giant in the last hour, with two turns to follow, so a 12 that's left aloft will soak them.
-fn late_pick(hand: Str, aloft: Str, seat: Seat) -> Move {
-  choose(View {
-    weather: :calm,
-    seat,
-    hand: cards(hand),
-    sky: cards(aloft),
-    phase: :picking,
-    turn: 27,
-    turns_after: 2,
-    caller: none,
-    history: [],
-  })
+  hand = "B1 B1 B1 B1 B1 C2 C5 C8 V8"
+  expect choice_at(:middle_of_hour_4, :grom, hand, "C11 C12") == :grab(cloud("C12"))
 }
 
 test "a giant who passes over a cloud still takes the next best" {
-  // Being spared V12's rain looks better than trading V1 for B5, but V12 wouldn't be kept.
-  hand = "B1 B1 B1 B1 C14 C14 C14 C14 V1"
+  // V12 is due to soak this giant as the day ends. Being spared that looks better than trading V1
+  // for B5, but V12 wouldn't be kept.
+  hand = "{two_banks} V1"
   seat = each(Seat.all)
-  expect late_pick(hand, "V12", seat) == :draw
-  expect late_pick(hand, each("V12 B5", "B5 V12"), seat) == :grab(cloud("B5"))
+  expect choice_at(:start_of_hour_10, seat, hand, "V12") == :draw
+  expect choice_at(:start_of_hour_10, seat, hand, each("V12 B5", "B5 V12")) == :grab(cloud("B5"))
 }
 
 test "a giant doesn't take a cloud only to let its equal go" {
-  expect late_pick("B1 B1 B1 B1 C12 C12 C12 C12 C12", "C12", each(Seat.all)) == :draw
+  hand = "B1 B1 B1 B1 C12 C12 C12 C12 C12"
+  expect choice_at(:start_of_hour_10, each(Seat.all), hand, "C12") == :draw
 }
 
 test "on its last turn, a rival takes a cloud that clears even a light hand" {
-  seen = View {
-    weather: :calm,
-    seat: :hulda,
-    hand: cards("B1 B1 B1 B1 C8 C11 C13 C14 V4"),
-    sky: cards("C7"),
-    phase: :picking,
-    turn: 11,
-    turns_after: 0,
-    caller: :you,
-    history: [],
-  }
-
-  expect choose(seen) == :grab(cloud("C7"))
+  hand = "B1 B1 B1 B1 C8 C11 C13 C14 V4"
+  expect choice_at(:second_after_call, :hulda, hand, "C7") == :grab(cloud("C7"))
 }
 
 test "on a last turn, any giant takes M4 to cut their loose weight from 24 to 6" {
-  expect late_pick("C4 C5 C10 C11 S1 A2 S3 A6 B12", "M4 V5 H14", each(Seat.all))
-    == :grab(cloud("M4"))
-}
-
-// Your view with this many turns to follow.
-fn with_turns_after(turns_after: Int, weather: Weather) -> View {
-  View { ..view.of(staged(nearly, nearly, nearly, draws: "F1", weather: weather)), turns_after }
+  hand = "C4 C5 C10 C11 S1 A2 S3 A6 B12"
+  expect choice_at(:start_of_hour_10, each(Seat.all), hand, "M4 V5 H14") == :grab(cloud("M4"))
 }
 
 test "on a last turn, the burden is the unmatched weight" (hand: [Cloud; 10]) {
   weather = each(Weather.all)
-  for at, burden in burdens_of(hand, with_turns_after(2, weather)) {
+  for at, burden in burdens_of(hand, view_at(:start_of_hour_10, :you, hand, weather: weather)) {
     expect burden == point * sets.unmatched_weight(clouds.without(hand, hand[at]), weather)
   }
 }
 
 test "three in a row are worth keeping, until the last turn" {
   hand = cards("A10 B11 C12 F5")
-  expect burdens_of(hand, with_turns_after(3, :calm)).find_min_by(burden => burden) == 3
-  expect burdens_of(hand, with_turns_after(2, :calm)).find_min_by(burden => burden) == 2
+  (stage, best_drop) = each((Stage.end_of_hour_9, 3), (:start_of_hour_10, 2))
+  expect burdens_of(hand, view_at(stage, :you, hand)).find_min_by(burden => burden) == best_drop
 }
 
 // The least loose weight that a drop can leave, by the rules of scoring.
@@ -284,26 +258,18 @@ test "on a last turn, a giant judges each cloud by the loose weight that it woul
   seat: Seat,
   weather: Weather,
 ) {
-  // The two turns after a call, and the three of the last hour.
-  (turn, turns_after) = each((10, 1), (11, 0), (27, 2), (28, 1), (29, 0))
-  seen = View {
-    weather,
-    seat,
-    hand: copy hand[..],
-    sky: copy aloft[..],
-    phase: :picking,
-    turn,
-    turns_after,
-    caller: if turn < 27 { seats.after(seat, turns_after + 1) } else { none },
-    history: [],
-  }
+  stage = each(
+    Stage.start_of_hour_10, :middle_of_hour_10, :end_of_hour_10, :first_after_call,
+    :second_after_call,
+  )
+  seen = view_at(stage, seat, hand, aloft, weather: weather)
 
   // A cloud has to save more than 7, or more than a third of the loose weight, to beat a draw.
   loose = sets.unmatched_weight(hand, weather)
   var best = Move.draw, most_saved = min(7, loose / 3)
   (three_turns_from_rain, gloom) = if weather is :downpour { (10, 4) } else { (12, 2) }
   for one in aloft {
-    is_due_to_soak = one.height == three_turns_from_rain and turns_after == 2
+    is_due_to_soak = one.height == three_turns_from_rain and stage is :start_of_hour_10
     saved = loose - least_left(seen.hand + [one], weather) + if is_due_to_soak { gloom } else { 0 }
     if saved > most_saved and would_keep(seen, one) {
       best = :grab(one)
@@ -319,60 +285,25 @@ test "on the day's very last turn, a giant drops what leaves the least loose wei
   seat: Seat,
 ) {
   weather = each(Weather.all)
-  seen = View {
-    weather,
-    seat,
-    hand: copy hand[..],
-    sky: [],
-    phase: :dropping,
-    turn: 11,
-    turns_after: 0,
-    caller: seats.downwind(seat),
-    history: [],
-  }
-
+  seen = view_at(:second_after_call, seat, hand, weather: weather)
   :drop(let_go) = choose(seen) else panic("the forecast has been called already")
   expect sets.unmatched_weight(clouds.without(hand, let_go), weather) == least_left(hand, weather)
-}
-
-// The first turn of hour 10, so a 12 that's dropped comes back to soak this giant.
-fn late_drop(hand: Str, seat: Seat, history: [Event] = []) -> Move {
-  choose(View {
-    weather: :calm,
-    seat,
-    hand: cards(hand),
-    sky: [],
-    phase: :dropping,
-    turn: 27,
-    turns_after: 2,
-    caller: none,
-    history,
-  })
 }
 
 test "a last drop that brings a soaking ties with one that leaves 2 more, and feeding decides" {
   seat = each(Seat.all)
   next = seats.downwind(seat)
-  hand = "B1 B1 B1 B1 C14 C14 C14 C14 {each("F12 V10", "V10 F12")}"
-  expect late_drop(hand, seat, [:grabbed(next, cloud("V1"))]) == :drop(cloud("F12"))
-  expect late_drop(hand, seat, [:grabbed(next, cloud("F1"))]) == :drop(cloud("V10"))
+
+  // F12 would come back to soak this giant as the day ends.
+  hand = "{two_banks} {each("F12 V10", "V10 F12")}"
+  (taken, let_go) = each(("V1", "F12"), ("F1", "V10"))
+  took: List<Event> = [:grabbed(next, cloud(taken))]
+  expect choice_at(:start_of_hour_10, seat, hand, history: took) == :drop(cloud(let_go))
 }
 
 test "a giant still soaks a rival on a last turn, if that costs nothing" (seat: Seat) {
   // Two banks of five, so any cloud can go. Only the 13 would burst before the day ends.
-  seen = View {
-    weather: :calm,
-    seat,
-    hand: cards("B1 B1 B1 B1 B13 C5 C5 C5 C5 C5"),
-    sky: [],
-    phase: :dropping,
-    turn: 10,
-    turns_after: 1,
-    caller: seats.after(seat, 2),
-    history: [],
-  }
-
-  expect choose(seen) == :drop(cloud("B13"))
+  expect choice_at(:first_after_call, seat, "B1 B1 B1 B1 B13 C5 C5 C5 C5 C5") == :drop(cloud("B13"))
 }
 
 fn shuffled_day(seed: u64, first: Seat, weather: Weather) -> Day {
