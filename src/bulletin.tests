@@ -1,12 +1,9 @@
-import ./helpers { at_hour_four, cloud, nearly, pass, scattered, staged }
+import ./helpers { at_hour_four, call_and_finish, nearly, pass, scattered, staged }
 
 test "the forecast shows each hand and how its gloom adds up" {
   var today =
     at_hour_four("B5 C6 H7 M8 F3 F10 F12 A1 V12", "S1 S3 S5 S7 V2 V4 V6 V8 V9", scattered, "F1")
-  today.play(:draw)
-  today.play(:call(cloud("V12")))
-  pass(edit today)
-  pass(edit today)
+  call_and_finish(edit today, "V12")
   scores = forecast.scores(today)
   expect forecast_for(today, scores).join("\n") == """
 
@@ -28,10 +25,7 @@ test "the forecast shows each hand and how its gloom adds up" {
 
 test "a right call is taken off" {
   var today = at_hour_four(nearly, scattered, scattered, draws: "F1")
-  today.play(:draw)
-  today.play(:call(cloud("V11")))
-  pass(edit today)
-  pass(edit today)
+  call_and_finish(edit today, "V11")
   expect forecast_for(today, forecast.scores(today))
     .has("  Gloom    1 loose - 5 for a right call = -4")
 }

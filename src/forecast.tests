@@ -1,13 +1,10 @@
-import ./helpers { at_hour_four, cloud, nearly, pass, scattered, staged }
+import ./helpers { at_hour_four, call_and_finish, nearly, pass, scattered, staged }
 import ./weathers { Weather }
 
 // You call with A1 unmatched, and both rivals then pass.
 fn gloom_after_your_call(groms: Str) -> List<Int> {
   var today = at_hour_four(nearly, groms, scattered, draws: "F1")
-  today.play(:draw)
-  today.play(:call(cloud("V11")))
-  pass(edit today)
-  pass(edit today)
+  call_and_finish(edit today, "V11")
   Seat.all.map(seat => score(today, seat).gloom())
 }
 
@@ -21,10 +18,7 @@ test gloom_after_your_call {
 fn calls_in_the_rain(caller: Seat, hands: [Text; 3]) -> List<Int> {
   var today = at_hour_four(hands[0], hands[1], hands[2], draws: "S12")
   while today.sky.over != caller { pass(edit today) }
-  today.play(:draw)
-  today.play(:call(cloud("S12")))
-  pass(edit today)
-  pass(edit today)
+  call_and_finish(edit today, "S12")
   expect scores(today).all(one => one.rain >= 6)
   scores(today).map(one => one.call)
 }
@@ -46,10 +40,7 @@ test "the weather decides whether a call was right" {
   yours = "F2 F4 F6 F8 F10 F12 F12 A1 V11"
   groms = "A1 B2 C3 H4 S6 S8 S10 S12 S12"
   var today = at_hour_four(yours, groms, scattered, draws: "F1", weather: weather)
-  today.play(:draw)
-  today.play(:call(cloud("V11")))
-  pass(edit today)
-  pass(edit today)
+  call_and_finish(edit today, "V11")
   expect score(today, :grom).unmatched == groms_loose and score(today, :you).call == call
 }
 

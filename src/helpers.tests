@@ -35,6 +35,14 @@ pub fn pass(edit today: Day) {
   today.play(:drop(drawn))
 }
 
+// Draws and calls with this cloud. Both rivals then pass, which ends the day.
+pub fn call_and_finish(edit today: Day, name: Str) {
+  today.play(:draw)
+  today.play(:call(cloud(name)))
+  pass(edit today)
+  pass(edit today)
+}
+
 // The same as `staged`, after three hours in which everyone passes, so that calls are open.
 pub fn at_hour_four(
   yours: Str,
@@ -46,4 +54,26 @@ pub fn at_hour_four(
   var today = staged(yours, groms, huldas, draws, weather: weather)
   for _ in 0..9 { pass(edit today) }
   today
+}
+
+// What became of a dropped cloud: who played each later turn, what they were offered, and who was
+// soaked.
+pub data Fate { players: List<Seat>, offers: List<Cloud?>, soaked: Seat? }
+
+pub fn Fate.offer_after(self, steps: Int) -> Cloud? {
+  if steps <= @offers.size { @offers[steps - 1] } else { none }
+}
+
+// Everyone passes until the day ends. The curl has just been dropped, and is the day's only one.
+pub fn follow_curl(take today: Day, curl: Cloud) -> Fate {
+  var players = List<Seat>(), offers = List<Cloud?>()
+  while today.phase() is not :over {
+    players.push(today.sky.over)
+    offers.push(today.sky.drifting.first_where(one => one.kind is :curl))
+    pass(edit today)
+  }
+
+  height = if today.weather is :downpour { max(12, curl.height) } else { 14 }
+  soaked = Seat.all.first_where(seat => today.puddles[Int(seat)].has(Cloud { ..curl, height }))
+  Fate { players, offers, soaked }
 }

@@ -1,6 +1,6 @@
 import ./day { Day }
 import ./forecast
-import ./helpers { at_hour_four, cloud, names_of, nearly, pass, scattered, staged }
+import ./helpers { at_hour_four, cloud, follow_curl, names_of, nearly, pass, scattered, staged }
 
 fn shown(today: Day) -> Text { table_for(view.of(today)).join("\n") }
 
@@ -207,19 +207,13 @@ test "each move's row says what then happens, on any turn when you could call" {
   foretold = cells_for(table_for(view.of(today)), move)
 
   today.play(move)
-  var offered: List<Text> = ["-", "-", "-"]
-  while today.phase() is not :over {
-    if today.turn <= turn + 2
-        and today.sky.drifting.first_where(one => one.kind is :curl) is some(seen) {
-      offered[Int(today.sky.over)] = "{seen}"
-    }
-
-    pass(edit today)
-  }
-
-  fallen = Cloud { ..curl, height: if weather is :downpour { max(12, curl.height) } else { 14 } }
-  soaked = Seat.all.first_where(seat => today.puddles[Int(seat)].has(fallen))
-  expect foretold == ["1", offered[1], offered[2], soaked.map(seat => "{name(seat)}") else "-"]
+  fate = follow_curl(today, curl)
+  expect foretold == [
+    "1",
+    fate.offer_after(1).map(offer => "{offer}") else "-",
+    fate.offer_after(2).map(offer => "{offer}") else "-",
+    fate.soaked.map(seat => "{name(seat)}") else "-",
+  ]
 }
 
 test "it doesn't promise a last turn that a rival's call can follow with another" {

@@ -1,4 +1,4 @@
-import ./helpers { cloud, nearly, pass, staged }
+import ./helpers { cloud, follow_curl, nearly, pass, staged }
 
 // Everyone draws fleeces and could call, and the only curl is the one under test.
 fn day_at(turn: Int, called_at: Int?, curl: Cloud, weather: Weather) -> Day {
@@ -38,19 +38,10 @@ test "what a giant is told of a drop is what then happens, up to the day's end" 
   seen = of(today)
   today.play(:drop(curl))
 
-  var offered = List<Cloud?>(), plays_again = false
-  while today.phase() is not :over {
-    offered.push(today.sky.drifting.first_where(one => one.kind is :curl))
-    if today.sky.over == seen.seat { plays_again = true }
-    pass(edit today)
-  }
-
-  fallen = Cloud { ..curl, height: if weather is :downpour { max(12, curl.height) } else { 14 } }
-  soaked = Seat.all.first_where(seat => today.puddles[Int(seat)].has(fallen))
-  expect seen.rain_target(curl) == soaked
-  expect seen.is_last_turn() == not plays_again
+  fate = follow_curl(today, curl)
+  expect seen.rain_target(curl) == fate.soaked
+  expect seen.is_last_turn() == not fate.players.has(seen.seat)
   for steps in 1..=2 {
-    expect seen.on_arrival(curl, steps)
-      == if steps <= offered.size { offered[steps - 1] } else { none }
+    expect seen.on_arrival(curl, steps) == fate.offer_after(steps)
   }
 }
