@@ -213,8 +213,9 @@ fn said_to_be_held(lines: [Text]) -> List<Text> {
 fn makes_move_final(reply: [Text], held: [Text]) -> Bool {
   reply.any(line => match line.trim_suffix(".").words().list() {
     ["You", "draw", _] | ["Total", "gloom:", ..] | [_, "call" | "calls", "the", ..] => true
-    [rival, _, _, _, _, "and", "drops", name] => not held.has("{rival} {name}")
-    [rival, _, _, _, _, _, "and", "drops", name] => not held.has("{rival} {name}")
+    [rival, "draws", "from", "the", "pouch", "and", "drops", name] => not held.has("{rival} {name}")
+    [rival, "takes", _, "from", "the", "sky", "and", "drops", name] =>
+      not held.has("{rival} {name}")
     else => false
   })
 }
@@ -252,11 +253,11 @@ test "undo takes back just the moves with no secret or call since, and leaves no
   _ = undo_throughout(seed, 2)
 }
 
-test "that includes the rare drop after which both rivals drop what they were seen to take" {
+test "undo takes back a drop after which both rivals drop what they were seen to take" {
   expect undo_throughout(each(125, 339, 397, 426), 1) > 0
 }
 
-test "but not if one of them calls as it does so" {
+test "a drop is final if a rival calls, even with a cloud that it was seen to take" {
   // Grom calls in the first two, and Hulda in the others.
   expect undo_throughout(each(12, 96, 1328, 2481), 1) == 0
 }

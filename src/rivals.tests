@@ -139,7 +139,7 @@ test "a rival would rather soak another giant than itself" {
   expect choice_between("F12 V11", each(Seat.grom, :hulda), []) == :drop(cloud("V11"))
 }
 
-test "in a downpour it's a 10 that would soak it, and a 7 isn't far behind" {
+test "in a downpour, a giant keeps a 10 or a 7, which would come back to soak them" {
   seat = each(Seat.all)
   expect choice_between("F10 V9", seat, []) == :drop(cloud("F10"))
   expect choice_between("F10 V9", seat, [], :downpour) == :drop(cloud("V9"))

@@ -85,19 +85,23 @@ fn plain_least(rest: [Cloud], first: [Cloud], second: [Cloud], weather: Weather)
 type FewKinds = Int where 0 <= it < 3
 type FewHeights = Int where 1 <= it <= 7
 
-test "the least weight agrees with trying every way" (drawn: [(FewKinds, FewHeights); 9]) {
+test "the least weight of nine low clouds agrees with trying every way" (
+  drawn: [(FewKinds, FewHeights); 9],
+) {
   hand = drawn.map(((kind, height)) => Cloud { kind: clouds.Kind.all[kind], height })
   weather = each(Weather.all)
   expect unmatched_weight(hand, weather) == plain_least(hand, [], [], weather)
 }
 
-test "so does that of ten high clouds" (drawn: [(FewKinds, FewHeights); 10]) {
+test "the least weight of ten high clouds agrees with trying every way" (
+  drawn: [(FewKinds, FewHeights); 10],
+) {
   hand = drawn.map(((kind, depth)) => Cloud { kind: clouds.Kind.all[7 - kind], height: 15 - depth })
   weather = each(Weather.all)
   expect unmatched_weight(hand, weather) == plain_least(hand, [], [], weather)
 }
 
-test "and that of any nine clouds" (hand: [Cloud; 9]) {
+test "the least weight of any nine clouds agrees with trying every way" (hand: [Cloud; 9]) {
   weather = each(Weather.all)
   expect unmatched_weight(hand, weather) == plain_least(hand, [], [], weather)
 }
