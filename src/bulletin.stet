@@ -9,7 +9,7 @@ pub fn dawn(number: Int, days: Int, leader: Seat) -> List<Text> {
   ["", "=== Day {number} of {days}. {screen.does(leader, "lead")}. ==="]
 }
 
-table outlook(unmatched: Int) -> Str {
+table outlook(loose: Int) -> Str {
   0       => "glorious, not a stray cloud anywhere"
   1..=3   => "fair, with a wisp or two"
   4..=12  => "bright spells, some cloud"
@@ -19,7 +19,7 @@ table outlook(unmatched: Int) -> Str {
 }
 
 fn reckoning(score: Score) -> Text {
-  var sum = "{score.unmatched} loose"
+  var sum = "{score.loose} loose"
   if score.rain > 0 { sum.add(" + {score.rain} rain") }
   if score.call > 0 { sum.add(" + {score.call} for a wrong call") }
   if score.call < 0 { sum.add(" - {-score.call} for a right call") }
@@ -33,7 +33,7 @@ pub fn forecast_for(today: Day, scores: [Score; 3]) -> List<Text> {
   ]
   for seat in Seat.all {
     score = scores[Int(seat)]
-    lines.push("Over {screen.name(seat)}: {outlook(score.unmatched)}.")
+    lines.push("Over {screen.name(seat)}: {outlook(score.loose)}.")
     lines.append(screen.layout(today.hand(seat), score.arrangement, today.weather))
     lines.push(screen.row("Gloom", reckoning(score)))
   }

@@ -8,7 +8,7 @@ import ./weathers { Weather }
 pub const hand_size = 9
 pub const hours = 10  // Each giant has one turn an hour.
 pub const dusk = hours * 3
-pub const most_to_call = 3  // The most unmatched weight with which a giant may call the forecast.
+pub const most_to_call = 3  // The most loose weight with which a giant may call the forecast.
 
 // Without this wait, a lucky deal ends one day in five before the others have had a third turn.
 pub const first_hour_to_call = 4
@@ -52,7 +52,7 @@ pub type Day {
   }
 
   // No day has more than 32 turns, and the pouch has a cloud for each of them.
-  claim 0 <= @turn <= @ends_at <= dusk + 2 and (@caller is not none or @ends_at == dusk)
+  claim 0 <= @turn <= @ends_at <= dusk + 2
   claim not @has_picked or @turn < @ends_at
   claim @pouch.size + @turn + Int(@has_picked) >= dusk + 2
 
@@ -62,7 +62,7 @@ pub type Day {
   }
 
   // Nobody's day is cut short. Each giant has at least four turns, and one of them after a rival's
-  // call. The caller doesn't play again.
+  // call. The caller doesn't play again. With no call, the day ends at dusk.
   claim if @caller is some(caller) {
     @ends_at >= 12
       and @ends_at - @turn <= 2
@@ -116,7 +116,7 @@ fn Day.refusal(self, move: Move) -> Refusal? {
     (:dropping, :call(cloud)) => {
       if hour_of(@turn) < first_hour_to_call { return :too_early }
       if @caller is not none { return :already_called }
-      weight = sets.unmatched_weight(clouds.without(hand, cloud), @weather)
+      weight = sets.loose_weight(clouds.without(hand, cloud), @weather)
       if weight <= most_to_call { none } else { :too_heavy(weight) }
     }
   }
@@ -135,7 +135,7 @@ pub spec fn Day.allows(self, move: Move) -> Bool {
       and held.has(cloud)
       and @turn >= 9
       and @caller is none
-      and sets.unmatched_weight(clouds.without(held, cloud), @weather) <= 3
+      and sets.loose_weight(clouds.without(held, cloud), @weather) <= 3
   }
 }
 
@@ -191,7 +191,7 @@ pub fn Day.play(edit self, move: Move) {
   claim every seat: Seat {
     before = old @puddles[Int(seat)]
     if succeeds and move is :drop(cloud) | :call(cloud) and seat == @sky.over {
-      @puddles[Int(seat)] == before + heaviest(old @sky.drifting + [cloud], @weather)
+      @puddles[Int(seat)] == before + bursting(old @sky.drifting + [cloud], @weather)
     } else {
       @puddles[Int(seat)] == before
     }
@@ -262,7 +262,7 @@ spec fn told_of(seat: Seat, move: Move) -> [Event] {
   }
 }
 
-spec fn heaviest(aloft: [Cloud], weather: Weather) -> [Cloud] {
+spec fn bursting(aloft: [Cloud], weather: Weather) -> [Cloud] {
   aloft.filter(cloud => bursts(cloud, weather))
 }
 

@@ -6,9 +6,9 @@ import ./sets { Arrangement, Picks, can_lay, left_over }
 pub const right_call = -5
 pub const wrong_call = 10
 
-pub data Score { arrangement: Arrangement, unmatched: Int, rain: Int, call: Int }
+pub data Score { arrangement: Arrangement, loose: Int, rain: Int, call: Int }
 
-pub fn Score.gloom(self) -> Int { @unmatched + @rain + @call }
+pub fn Score.gloom(self) -> Int { @loose + @rain + @call }
 
 pub fn score(today: Day, seat: Seat) -> Score {
   spec held = today.hand(seat)
@@ -17,15 +17,15 @@ pub fn score(today: Day, seat: Seat) -> Score {
   // The weight that's charged is what the sets that are shown leave, and no sets leave less.
   claim can_lay(held, all_cards, result.arrangement.sets, today.weather)
   claim result.arrangement.loose == left_over(all_cards, result.arrangement.sets)
-  claim result.unmatched == sets.weight(held, result.arrangement.loose)
+  claim result.loose == sets.weight(held, result.arrangement.loose)
   claim every other: List<Picks> {
     if can_lay(held, all_cards, other, today.weather) {
-      result.unmatched <= sets.weight(held, left_over(all_cards, other))
+      result.loose <= sets.weight(held, left_over(all_cards, other))
     }
   }
 
   // It's the same weight that calls go by.
-  claim result.unmatched == sets.unmatched_weight(held, today.weather)
+  claim result.loose == sets.loose_weight(held, today.weather)
 
   claim result.rain
     == (if today.weather is :downpour { 4 } else { 2 }) * today.puddles[Int(seat)].size
@@ -33,20 +33,19 @@ pub fn score(today: Day, seat: Seat) -> Score {
   // Nobody pays for another giant's call.
   claim (result.call != 0) == (today.caller == seat)
   claim if today.caller == seat {
-    is_beaten = sets.unmatched_weight(today.hand(seats.after(seat, 1)), today.weather)
-        < result.unmatched
-      or sets.unmatched_weight(today.hand(seats.after(seat, 2)), today.weather) < result.unmatched
+    is_beaten = sets.loose_weight(today.hand(seats.after(seat, 1)), today.weather) < result.loose
+      or sets.loose_weight(today.hand(seats.after(seat, 2)), today.weather) < result.loose
     result.call == if is_beaten { 10 } else { -5 }
   }
 
   hand = today.hand(seat)
   arrangement = sets.arrange(hand, today.weather)
-  unmatched = sets.weight(hand, arrangement.loose)
+  loose = sets.weight(hand, arrangement.loose)
   Score {
     arrangement,
-    unmatched,
+    loose,
     rain: today.weather.per_soaking * today.puddles[Int(seat)].size,
-    call: if today.caller == seat { call_score(today, unmatched) } else { 0 },
+    call: if today.caller == seat { call_score(today, loose) } else { 0 },
   }
 }
 
@@ -60,7 +59,7 @@ pub fn scores(today: Day) -> [Score; 3] {
 // A call says that no hand will be lighter, so a tie bears it out. Rain doesn't count here.
 fn call_score(today: Day, callers_weight: Int) -> Int {
   is_beaten =
-    Seat.all.any(seat => sets.unmatched_weight(today.hand(seat), today.weather) < callers_weight)
+    Seat.all.any(seat => sets.loose_weight(today.hand(seat), today.weather) < callers_weight)
   if is_beaten { wrong_call } else { right_call }
 }
 
@@ -69,9 +68,9 @@ pub proof fn the_forecast_bears_out_a_call(today: Day, caller: Seat, rival: Seat
   claim if scores(today) returns shown {
     own = shown[Int(caller)]
     if own.call > 0 {
-      shown.any(other => other.unmatched < own.unmatched)
+      shown.any(other => other.loose < own.loose)
     } else {
-      own.call == 0 or own.unmatched <= shown[Int(rival)].unmatched
+      own.call == 0 or own.loose <= shown[Int(rival)].loose
     }
   }
 }

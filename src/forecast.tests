@@ -1,7 +1,7 @@
 import ./helpers { at_hour_four, call_and_finish, nearly, pass, scattered, staged }
 import ./weathers { Weather }
 
-// You call with A1 unmatched, and both rivals then pass.
+// You call with A1 loose, and both rivals then pass.
 fn gloom_after_your_call(groms: Str) -> List<Int> {
   var today = at_hour_four(nearly, groms, scattered, draws: "F1")
   call_and_finish(edit today, "V11")
@@ -41,7 +41,7 @@ test "the weather decides whether a call was right" {
   groms = "A1 B2 C3 H4 S6 S8 S10 S12 S12"
   var today = at_hour_four(yours, groms, scattered, draws: "F1", weather: weather)
   call_and_finish(edit today, "V11")
-  expect score(today, :grom).unmatched == groms_loose and score(today, :you).call == call
+  expect score(today, :grom).loose == groms_loose and score(today, :you).call == call
 }
 
 test "each soaking costs 2, and a day that ends at dusk has no call" {

@@ -265,7 +265,7 @@ fn Game.close_day(edit self) -> List<Text> {
   claim identical(self, Game { ..old self, gloom: @gloom })
   claim every seat: Seat {
     if forecast.score(@today, seat) returns score {
-      @gloom[Int(seat)] == (old @gloom)[Int(seat)] + score.unmatched + score.rain + score.call
+      @gloom[Int(seat)] == (old @gloom)[Int(seat)] + score.loose + score.rain + score.call
     }
   }
 

@@ -10,7 +10,7 @@ pub fn cards(names: Str) -> List<Cloud> { names.words().map(name => cloud(name))
 
 pub fn names_of(list: [Cloud]) -> Text { list.map(one => "{one}").join(" ") }
 
-// One cloud short of two sets: a fourth fleece leaves just A1 unmatched.
+// One cloud short of two sets: a fourth fleece leaves just A1 loose.
 pub const nearly = "B5 C6 H7 M8 F3 F10 F12 A1 V11"
 
 // No four of these make a set.

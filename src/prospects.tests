@@ -26,5 +26,5 @@ test chance_of {
 test "in fog, clouds of different kinds are worth nothing together" (heights: [clouds.Height; 8]) {
   hand = List.filled_by(8, at => Cloud { kind: clouds.Kind.all[at], height: heights[at] })
   expect groups_in(hand, :fog).is_empty()
-  expect sets.unmatched_weight(hand, :fog) == heights.sum()
+  expect sets.loose_weight(hand, :fog) == heights.sum()
 }

@@ -39,7 +39,7 @@ pub fn choose(seen: View) -> Move uses nothing {
 spec fn can_call_with(seen: View, cloud: Cloud) -> Bool {
   seen.hand.size <= 10
     and seen.hand.has(cloud)
-    and sets.unmatched_weight(clouds.without(seen.hand, cloud), seen.weather) <= 3
+    and sets.loose_weight(clouds.without(seen.hand, cloud), seen.weather) <= 3
 }
 
 // What a draw is expected to gain, which a cloud in the sky has to beat. A light hand has less to
@@ -47,12 +47,12 @@ spec fn can_call_with(seen: View, cloud: Cloud) -> Bool {
 fn draw_gain(burden: Int) -> Int { min(7 * point, burden / 3) }
 
 // For each cloud of the hand, the burden that's left without it. On a last turn nothing more can be
-// collected, so there's no need to guess: it's the unmatched weight.
+// collected, so there's no need to guess: it's the loose weight.
 fn burdens_of(hand: [Cloud], seen: View) -> List<Int> {
   claim result.size == hand.size
   claim if seen.is_last_turn() {
     every at in 0..hand.size {
-      result[at] == point * sets.unmatched_weight(clouds.without(hand, hand[at]), seen.weather)
+      result[at] == point * sets.loose_weight(clouds.without(hand, hand[at]), seen.weather)
     }
   }
 

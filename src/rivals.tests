@@ -233,10 +233,10 @@ test "on a last turn, any giant takes M4 to cut their loose weight from 24 to 6"
   expect choice_at(:start_of_hour_10, each(Seat.all), hand, "M4 V5 H14") == :grab(cloud("M4"))
 }
 
-test "on a last turn, the burden is the unmatched weight" (hand: [Cloud; 10]) {
+test "on a last turn, the burden is the loose weight" (hand: [Cloud; 10]) {
   weather = each(Weather.all)
   for at, burden in burdens_of(hand, view_at(:start_of_hour_10, :you, hand, weather: weather)) {
-    expect burden == point * sets.unmatched_weight(clouds.without(hand, hand[at]), weather)
+    expect burden == point * sets.loose_weight(clouds.without(hand, hand[at]), weather)
   }
 }
 
@@ -248,7 +248,7 @@ test "three in a row are worth keeping, until the last turn" {
 
 // The least loose weight that a drop can leave, by the rules of scoring.
 fn least_left(held: [Cloud], weather: Weather) -> Int {
-  left = held.map(one => sets.unmatched_weight(clouds.without(held, one), weather))
+  left = held.map(one => sets.loose_weight(clouds.without(held, one), weather))
   left.min() else panic("a hand isn't empty")
 }
 
@@ -265,7 +265,7 @@ test "on a last turn, a giant judges each cloud by the loose weight that it woul
   seen = view_at(stage, seat, hand, aloft, weather: weather)
 
   // A cloud has to save more than 7, or more than a third of the loose weight, to beat a draw.
-  loose = sets.unmatched_weight(hand, weather)
+  loose = sets.loose_weight(hand, weather)
   var best = Move.draw, most_saved = min(7, loose / 3)
   (three_turns_from_rain, gloom) = if weather is :downpour { (10, 4) } else { (12, 2) }
   for one in aloft {
@@ -287,7 +287,7 @@ test "on the day's very last turn, a giant drops what leaves the least loose wei
   weather = each(Weather.all)
   seen = view_at(:second_after_call, seat, hand, weather: weather)
   :drop(let_go) = choose(seen) else panic("the forecast has been called already")
-  expect sets.unmatched_weight(clouds.without(hand, let_go), weather) == least_left(hand, weather)
+  expect sets.loose_weight(clouds.without(hand, let_go), weather) == least_left(hand, weather)
 }
 
 test "a last drop that brings a soaking ties with one that leaves 2 more, and feeding decides" {

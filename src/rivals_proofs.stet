@@ -24,8 +24,8 @@ pub proof fn a_last_drop_leaves_the_least_gloom(today: Day, other: Cloud) {
 
   spec held = today.hand(today.sky.over)
   claim if choose(view.of(today)) returns :drop(chosen)
-      and sets.unmatched_weight(clouds.without(held, chosen), today.weather) returns left
-      and sets.unmatched_weight(clouds.without(held, other), today.weather) returns other_left {
+      and sets.loose_weight(clouds.without(held, chosen), today.weather) returns left
+      and sets.loose_weight(clouds.without(held, other), today.weather) returns other_left {
     left + own_rain(today, chosen) <= other_left + own_rain(today, other)
   }
 }

@@ -142,7 +142,7 @@ fn move_row(seen: View, move: Move, cloud: Cloud, left: Int) -> Text {
 fn move_table(seen: View) -> List<Text> {
   var drops = List<Text>(), calls = List<Text>()
   for cloud in Set.of(seen.hand.sorted_by(cloud => (cloud.height, Int(cloud.kind)))) {
-    left = sets.unmatched_weight(clouds.without(seen.hand, cloud), seen.weather)
+    left = sets.loose_weight(clouds.without(seen.hand, cloud), seen.weather)
     drops.push(move_row(seen, :drop(cloud), cloud, left))
     if seen.are_calls_open() and left <= day.most_to_call {
       calls.push(move_row(seen.if_calling(), :call(cloud), cloud, left))

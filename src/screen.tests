@@ -153,7 +153,7 @@ test "each cloud that you hold has a row, with the weight that it leaves" (hand:
   for held in hand {
     var trial = copy today
     trial.play(:drop(held))
-    expect cells_for(table, :drop(held))[0] == "{forecast.score(trial, :you).unmatched}"
+    expect cells_for(table, :drop(held))[0] == "{forecast.score(trial, :you).loose}"
   }
 }
 

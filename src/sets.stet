@@ -1,4 +1,4 @@
-// Fronts and banks, and the arrangement of a hand that leaves the least unmatched weight.
+// Fronts and banks, and the arrangement of a hand that leaves the least loose weight.
 part sets_proofs
 
 import ./clouds { Cloud }
@@ -147,7 +147,7 @@ pub fn arrange(hand: [Cloud], weather: Weather) -> Arrangement {
   best
 }
 
-pub fn unmatched_weight(hand: [Cloud], weather: Weather) -> Int {
+pub fn loose_weight(hand: [Cloud], weather: Weather) -> Int {
   require hand.size <= largest_hand
 
   claim terminates
@@ -168,13 +168,13 @@ pub fn unmatched_weight(hand: [Cloud], weather: Weather) -> Int {
   weight(hand, arrange(hand, weather).loose)
 }
 
-// For each cloud of the hand, the unmatched weight that's left without it. One search for sets
+// For each cloud of the hand, the loose weight that's left without it. One search for sets
 // serves them all, which is several times as fast as weighing each smaller hand by itself.
 pub fn left_by_each_drop(hand: [Cloud], weather: Weather) -> List<Int> {
   require hand.size <= largest_hand
 
   claim result.size == hand.size and every at in 0..hand.size {
-    result[at] == unmatched_weight(clouds.without(hand, hand[at]), weather)
+    result[at] == loose_weight(clouds.without(hand, hand[at]), weather)
   }
 
   claim every left in result { 0 <= left <= largest_hand * clouds.highest }
@@ -187,7 +187,7 @@ fn left_by_drop(hand: [Cloud], cloud: Cloud, possible: [Picks], weather: Weather
   require hand.size <= largest_hand
   proved require hand.has(cloud) and lists_the_sets(hand, whole(hand), possible, weather)
 
-  claim result == unmatched_weight(clouds.without(hand, cloud), weather)
+  claim result == loose_weight(clouds.without(hand, cloud), weather)
   claim 0 <= result <= largest_hand * clouds.highest
 
   gap = hand.find(cloud) else panic("the hand has this cloud")

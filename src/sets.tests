@@ -36,15 +36,15 @@ test "a card that two sets want goes where it saves the most" {
 }
 
 test "a long set gives up a card to complete another" {
-  expect unmatched_weight(cards("F1 F3 F12 F14 F7 A8 B9 C10 V5"), :calm) == 5
+  expect loose_weight(cards("F1 F3 F12 F14 F7 A8 B9 C10 V5"), :calm) == 5
 }
 
 test "two equal clouds can serve two sets" {
-  expect unmatched_weight(cards("F1 F3 F12 F7 F7 A8 B9 C10"), :calm) == 0
+  expect loose_weight(cards("F1 F3 F12 F7 F7 A8 B9 C10"), :calm) == 0
 }
 
 test "the hand with the most possible sets" {
-  expect unmatched_weight(cards("F1 F2 F3 F4 F5 F6 F7 F8 F9 F10"), :calm) == 0
+  expect loose_weight(cards("F1 F2 F3 F4 F5 F6 F7 F8 F9 F10"), :calm) == 0
 }
 
 fn is_plainly_a_set(pile: [Cloud], weather: Weather) -> Bool {
@@ -90,7 +90,7 @@ test "the least weight of nine low clouds agrees with trying every way" (
 ) {
   hand = drawn.map(((kind, height)) => Cloud { kind: clouds.Kind.all[kind], height })
   weather = each(Weather.all)
-  expect unmatched_weight(hand, weather) == plain_least(hand, [], [], weather)
+  expect loose_weight(hand, weather) == plain_least(hand, [], [], weather)
 }
 
 test "the least weight of ten high clouds agrees with trying every way" (
@@ -98,18 +98,18 @@ test "the least weight of ten high clouds agrees with trying every way" (
 ) {
   hand = drawn.map(((kind, depth)) => Cloud { kind: clouds.Kind.all[7 - kind], height: 15 - depth })
   weather = each(Weather.all)
-  expect unmatched_weight(hand, weather) == plain_least(hand, [], [], weather)
+  expect loose_weight(hand, weather) == plain_least(hand, [], [], weather)
 }
 
 test "the least weight of any nine clouds agrees with trying every way" (hand: [Cloud; 9]) {
   weather = each(Weather.all)
-  expect unmatched_weight(hand, weather) == plain_least(hand, [], [], weather)
+  expect loose_weight(hand, weather) == plain_least(hand, [], [], weather)
 }
 
 test "weighing every drop at once agrees with weighing each by itself" (hand: [Cloud; 10]) {
   weather = each(Weather.all)
   expect left_by_each_drop(hand, weather)
-    == hand.map(one => unmatched_weight(clouds.without(hand, one), weather))
+    == hand.map(one => loose_weight(clouds.without(hand, one), weather))
 }
 
 test "every choice of heights is a front just if it's enough in a row, and not in fog" {

@@ -10,7 +10,7 @@ pub fn thickened(cloud: Cloud, weather: Weather) -> Cloud? {
   if cloud.height < weather.ceiling { Cloud { ..cloud, height: cloud.height + 1 } } else { none }
 }
 
-// One turn's weather. Returns the clouds that rain, on the seat that the sky has moved to.
+// Moves the sky on by one turn. Returns the clouds that rain, on the seat that it has moved to.
 pub fn Sky.drift(edit self, weather: Weather) -> List<Cloud> {
   claim has_drifted(old @drifting, @drifting, weather)
   claim Int(@over) == (Int(old @over) + 1) % 3
