@@ -22,7 +22,7 @@ pub const help = """
 pub fn line_for(move: Move) -> Text {
   match move {
     :draw => "draw"
-    :grab(cloud) => "take {cloud}"
+    :take(cloud) => "take {cloud}"
     :drop(cloud) => "drop {cloud}"
     :call(cloud) => "call {cloud}"
   }
@@ -41,12 +41,12 @@ pub fn parse(line: Str, phase: Phase) -> Command? {
     ["rules"] => :rules
     ["quit"] => :quit
     ["draw" | "d"] => :play(:draw)
-    ["take", name] => :play(:grab(try clouds.parse(name)))
+    ["take", name] => :play(:take(try clouds.parse(name)))
     ["drop", name] => :play(:drop(try clouds.parse(name)))
     ["call", name] => :play(:call(try clouds.parse(name)))
     [name] => {
       cloud = try clouds.parse(name)
-      :play(if phase is :picking { :grab(cloud) } else { :drop(cloud) })
+      :play(if phase is :picking { :take(cloud) } else { :drop(cloud) })
     }
     else => none
   }

@@ -3,8 +3,8 @@ import ./helpers { cloud }
 test parse {
   "draw", :picking         => :play(:draw)
   " D ", :picking          => :play(:draw)
-  "Take  f7", :picking     => :play(:grab(cloud("F7")))
-  "f7", :picking           => :play(:grab(cloud("F7")))
+  "Take  f7", :picking     => :play(:take(cloud("F7")))
+  "f7", :picking           => :play(:take(cloud("F7")))
   "f7", :dropping          => :play(:drop(cloud("F7")))
   "drop\tA12", :dropping   => :play(:drop(cloud("A12")))
   "call V1", :dropping     => :play(:call(cloud("V1")))

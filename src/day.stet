@@ -13,14 +13,14 @@ pub const most_to_call = 3  // The most loose weight with which a giant may call
 // Without this wait, a lucky deal ends one day in five before the others have had a third turn.
 pub const first_hour_to_call = 4
 
-// A turn is two moves: a draw or a grab, and then a drop or a call.
-pub type Move = draw | grab(Cloud) | drop(Cloud) | call(Cloud)
+// A turn is two moves: a draw or a take, and then a drop or a call.
+pub type Move = draw | take(Cloud) | drop(Cloud) | call(Cloud)
 pub type Phase = picking | dropping | over
 
 // What the whole table sees, so a draw doesn't say which cloud was drawn.
 pub type Event =
   | drew(Seat)
-  | grabbed(Seat, Cloud)
+  | took(Seat, Cloud)
   | dropped(Seat, Cloud)
   | called(Seat)
   | rained(Seat, Cloud)
@@ -108,9 +108,9 @@ fn Day.refusal(self, move: Move) -> Refusal? {
   match (@phase(), move) {
     (:over, _) => :day_is_over
     (:picking, :draw) => none
-    (:picking, :grab(cloud)) => if @sky.drifting.has(cloud) { none } else { :not_in_sky(cloud) }
+    (:picking, :take(cloud)) => if @sky.drifting.has(cloud) { none } else { :not_in_sky(cloud) }
     (:picking, :drop(_) | :call(_)) => :must_pick
-    (:dropping, :draw | :grab(_)) => :must_drop
+    (:dropping, :draw | :take(_)) => :must_drop
     (:dropping, :drop(cloud) | :call(cloud)) if not hand.has(cloud) => :not_in_hand(cloud)
     (:dropping, :drop(_)) => none
     (:dropping, :call(cloud)) => {
@@ -127,7 +127,7 @@ pub spec fn Day.allows(self, move: Move) -> Bool {
   held = @hands[Int(@sky.over)]
   @turn < @ends_at and match move {
     :draw => not @has_picked
-    :grab(cloud) => not @has_picked and @sky.drifting.has(cloud)
+    :take(cloud) => not @has_picked and @sky.drifting.has(cloud)
     :drop(cloud) => @has_picked and held.has(cloud)
 
     // The first three hours are nine turns.
@@ -159,11 +159,11 @@ pub fn Day.play(edit self, move: Move) {
     2 * @turn + Int(@has_picked) == old (2 * @turn + Int(@has_picked)) + 1
   }
 
-  // The sky moves once in a turn, at its end. Until then it only loses the cloud that is grabbed.
+  // The sky moves once in a turn, at its end. Until then it only loses the cloud that is taken.
   claim if succeeds {
     match move {
       :draw => @sky == old @sky
-      :grab(cloud) =>
+      :take(cloud) =>
         @sky.over == old @sky.over and is_permutation(@sky.drifting + [cloud], old @sky.drifting)
       :drop(cloud) | :call(cloud) => Int(@sky.over) == (Int(old @sky.over) + 1) % 3
         and has_drifted(old @sky.drifting + [cloud], @sky.drifting, @weather)
@@ -180,7 +180,7 @@ pub fn Day.play(edit self, move: Move) {
     match move {
       :draw => @hand(mover) == (old self).hand(mover) + (old @pouch)[@pouch.size..]
         and @pouch == (old @pouch)[..old @pouch.size - 1]
-      :grab(cloud) => @hand(mover) == (old self).hand(mover) + [cloud] and @pouch == old @pouch
+      :take(cloud) => @hand(mover) == (old self).hand(mover) + [cloud] and @pouch == old @pouch
       :drop(cloud) | :call(cloud) =>
         is_permutation(@hand(mover) + [cloud], (old self).hand(mover)) and @pouch == old @pouch
     }
@@ -221,10 +221,10 @@ pub fn Day.play(edit self, move: Move) {
       @history.push(:drew(seat))
       @has_picked = true
     }
-    :grab(cloud) => {
+    :take(cloud) => {
       @sky.drifting = clouds.without(@sky.drifting, cloud)
       @hands[Int(seat)].push(cloud)
-      @history.push(:grabbed(seat, cloud))
+      @history.push(:took(seat, cloud))
       @has_picked = true
     }
     :drop(cloud) => @end_turn(cloud, is_call: false)
@@ -256,7 +256,7 @@ fn Day.end_turn(edit self, cloud: Cloud, is_call: Bool) {
 spec fn told_of(seat: Seat, move: Move) -> [Event] {
   match move {
     :draw => [:drew(seat)]
-    :grab(cloud) => [:grabbed(seat, cloud)]
+    :take(cloud) => [:took(seat, cloud)]
     :drop(cloud) => [:dropped(seat, cloud)]
     :call(cloud) => [:dropped(seat, cloud), :called(seat)]
   }

@@ -8,8 +8,8 @@ test "a discard is a step heavier at each rival, who may take it as it is by the
   expect today.sky == Sky { over: :grom, drifting: cards("F4") }
   pass(edit today)
   expect today.sky == Sky { over: :hulda, drifting: cards("F5 S3") }
-  expect today.play(:grab(cloud("F3"))) fails :not_in_sky(_)
-  today.play(:grab(cloud("F5")))
+  expect today.play(:take(cloud("F3"))) fails :not_in_sky(_)
+  today.play(:take(cloud("F5")))
   expect today.hand(:hulda) == cards("{scattered} F5") and today.sky.drifting == cards("S3")
 }
 
@@ -35,7 +35,7 @@ test "a turn is one pick and then one drop" {
   var today = staged(nearly, scattered, scattered, draws: "S2")
   expect today.play(each(Move.drop(cloud("A1")), :call(cloud("A1")))) fails :must_pick
   today.play(:draw)
-  expect today.play(each(Move.draw, :grab(cloud("A1")))) fails :must_drop
+  expect today.play(each(Move.draw, :take(cloud("A1")))) fails :must_drop
   expect today.play(:drop(cloud("S3"))) fails :not_in_hand(_)
 }
 
@@ -108,7 +108,7 @@ test "each cloud is where a plain account says it is" (seed: u64) {
     if aloft.size > 0 and rng.chance(0.4) {
       (kind, height) = aloft.remove(rng.below(aloft.size))
       hand.push(Cloud { kind, height })
-      today.play(:grab(Cloud { kind, height }))
+      today.play(:take(Cloud { kind, height }))
     } else {
       hand.push(pouch.pop() else panic("the pouch ran out"))
       today.play(:draw)

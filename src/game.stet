@@ -249,7 +249,7 @@ fn Game.play(edit self, move: Move) {
 
   // What can now be taken back goes by undo's rule. A take always can, and no undo hides a cloud.
   claim if succeeds { identical(@slip, undo.slip_after(move, old @today, @today)) }
-  claim if succeeds and move is :grab(_) { @slip is not none }
+  claim if succeeds and move is :take(_) { @slip is not none }
   claim if succeeds and @slip is not none { undo.hides_nothing(move, old @today, @today) }
 
   earlier = @today

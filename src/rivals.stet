@@ -28,7 +28,7 @@ pub fn choose(seen: View) -> Move uses nothing {
 
   claim match result {
     :draw => seen.phase is :picking
-    :grab(cloud) => seen.phase is :picking and seen.sky.has(cloud)
+    :take(cloud) => seen.phase is :picking and seen.sky.has(cloud)
     :drop(cloud) => seen.phase is :dropping and seen.hand.has(cloud)
     :call(cloud) => seen.phase is :dropping and seen.are_calls_open() and can_call_with(seen, cloud)
   }
@@ -61,8 +61,8 @@ fn burdens_of(hand: [Cloud], seen: View) -> List<Int> {
 }
 
 fn pick(seen: View) -> Move {
-  claim result is :draw or (result is :grab(cloud) and seen.sky.has(cloud))
-  claim if result is :grab(cloud) { would_keep(seen, cloud) }
+  claim result is :draw or (result is :take(cloud) and seen.sky.has(cloud))
+  claim if result is :take(cloud) { would_keep(seen, cloud) }
 
   var choice = Move.draw, best_gain = 0
   for cloud in seen.sky {
@@ -71,7 +71,7 @@ fn pick(seen: View) -> Move {
     at_best = burdens.min() else panic("a hand isn't empty")
     gain = as_it_is - at_best + cost_aloft(seen, cloud).own
     if gain > max(best_gain, draw_gain(as_it_is)) and would_keep(seen, cloud) {
-      choice = :grab(cloud)
+      choice = :take(cloud)
       best_gain = gain
     }
   }

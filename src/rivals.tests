@@ -59,7 +59,7 @@ test "a rival takes the cloud that finishes a set, and calls" {
   pass(edit today)
 
   // Any of the fleeces aloft would do, and F9 is the one that's due to soak Grom.
-  expect next_move(today) == :grab(cloud("F9"))
+  expect next_move(today) == :take(cloud("F9"))
   today.play(next_move(today))
 
   // F9 F10 V11 F12 is now a front, so this leaves only A1.
@@ -83,12 +83,12 @@ fn choice_between(strays: Str, seat: Seat, history: [Event], weather: Weather = 
 test "a rival holds back the kind that you collect" {
   seat = each(Seat.grom, :hulda)
   expect choice_between("F7 V6", seat, []) == :drop(cloud("F7"))
-  expect choice_between("F7 V6", seat, [:grabbed(:you, cloud("F1"))]) == :drop(cloud("V6"))
+  expect choice_between("F7 V6", seat, [:took(:you, cloud("F1"))]) == :drop(cloud("V6"))
 }
 
 test "in fog, a rival defends against your bank, and not against a front" {
   // From Hulda, V6 would come as a 7, next to your 6, and F5 as the 6 that you have already.
-  took: List<Event> = [:grabbed(:you, cloud("A6"))]
+  took: List<Event> = [:took(:you, cloud("A6"))]
   expect choice_between("V6 F5", :hulda, took) == :drop(cloud("F5"))
   expect choice_between("V6 F5", :hulda, took, :fog) == :drop(cloud("V6"))
   expect choice_between("A6 F5", :hulda, took, :fog) == :drop(cloud("F5"))
@@ -101,26 +101,26 @@ fn early_choice(hand: Str, aloft: Str, weather: Weather) -> Move {
 
 test "in fog, a giant takes a cloud for a bank, and not for a front" {
   hand = "A9 B10 C11 F1 F2 F5 H1 M2 S5"
-  expect early_choice(hand, "V8", :calm) == :grab(cloud("V8"))
+  expect early_choice(hand, "V8", :calm) == :take(cloud("V8"))
   expect early_choice(hand, "V8", :fog) == :draw
-  expect early_choice(hand, "V8 F3", :fog) == :grab(cloud("F3"))
+  expect early_choice(hand, "V8 F3", :fog) == :take(cloud("F3"))
 }
 
 test "in a gale, a giant takes the fifth cloud of a set" {
-  expect early_choice("F3 F6 F9 F12 A1 B1 C1 H2 M2", "F11", :gale) == :grab(cloud("F11"))
-  expect early_choice("A8 B9 C10 F11 V1 S1 C1 H2 M2", "H12", :gale) == :grab(cloud("H12"))
+  expect early_choice("F3 F6 F9 F12 A1 B1 C1 H2 M2", "F11", :gale) == :take(cloud("F11"))
+  expect early_choice("A8 B9 C10 F11 V1 S1 C1 H2 M2", "H12", :gale) == :take(cloud("H12"))
 }
 
 test "in a gale, a giant doesn't collect a second set, since nine clouds have no room for it" {
   bank = "F1 F1 F2 F2 F2"
-  expect early_choice("{bank} V7 V9 V11 A4", "V8", :calm) == :grab(cloud("V8"))
+  expect early_choice("{bank} V7 V9 V11 A4", "V8", :calm) == :take(cloud("V8"))
   expect early_choice("{bank} V7 V9 V11 A4", "V11", :gale) == :draw
   expect early_choice("{bank} V7 V8 V9 V11 A4", "", :calm) == :drop(cloud("A4"))
   expect early_choice("{bank} V7 V8 V9 V11 A4", "", :gale) == :drop(cloud("V11"))
 }
 
 test "a rival judges a cloud by the height at which it will reach you" {
-  took: List<Event> = [:grabbed(:you, cloud("A9"))]
+  took: List<Event> = [:took(:you, cloud("A9"))]
 
   // From Hulda, V7 would come as an 8, next to your 9, and F8 as a 9, which you have already.
   expect choice_between("F8 V7", :hulda, took) == :drop(cloud("F8"))
@@ -170,7 +170,7 @@ test "a rival doesn't call with the cloud that soaks it, when another does as we
 }
 
 test "a rival holds back the kind that you collect when it calls, too" {
-  expect choice_between("F1 V1", :hulda, [:grabbed(:you, cloud("F9"))]) == :call(cloud("V1"))
+  expect choice_between("F1 V1", :hulda, [:took(:you, cloud("F9"))]) == :call(cloud("V1"))
 }
 
 // A cloud no higher than this reaches both rivals.
@@ -181,7 +181,7 @@ test "of two equal strays, a rival keeps the kind that's collected, whether it d
   heavy: Puff,
 ) {
   seat = each(Seat.grom, :hulda)
-  took: List<Event> = [:grabbed(seats.after(seat, each(1, 2)), cloud("F{taken}"))]
+  took: List<Event> = [:took(seats.after(seat, each(1, 2)), cloud("F{taken}"))]
   height = each(1, 3, heavy)
   move = choice_between(each("F{height} V{height}", "V{height} F{height}"), seat, took)
   expect move is :drop(let_go) | :call(let_go) and let_go.kind is :veil
@@ -206,7 +206,7 @@ test "a rival with a cloud to spare in each set never has its call rain on it" (
 test "the threat of a soaking tips a rival into taking a cloud" {
   // Either cloud would complete a bank, and save as much as the other. Only the 12 is due on Grom.
   hand = "B1 B1 B1 B1 B1 C2 C5 C8 V8"
-  expect choice_at(:middle_of_hour_4, :grom, hand, "C11 C12") == :grab(cloud("C12"))
+  expect choice_at(:middle_of_hour_4, :grom, hand, "C11 C12") == :take(cloud("C12"))
 }
 
 test "a giant who passes over a cloud still takes the next best" {
@@ -215,7 +215,7 @@ test "a giant who passes over a cloud still takes the next best" {
   hand = "{two_banks} V1"
   seat = each(Seat.all)
   expect choice_at(:start_of_hour_10, seat, hand, "V12") == :draw
-  expect choice_at(:start_of_hour_10, seat, hand, each("V12 B5", "B5 V12")) == :grab(cloud("B5"))
+  expect choice_at(:start_of_hour_10, seat, hand, each("V12 B5", "B5 V12")) == :take(cloud("B5"))
 }
 
 test "a giant doesn't take a cloud only to let its equal go" {
@@ -225,12 +225,12 @@ test "a giant doesn't take a cloud only to let its equal go" {
 
 test "on its last turn, a rival takes a cloud that clears even a light hand" {
   hand = "B1 B1 B1 B1 C8 C11 C13 C14 V4"
-  expect choice_at(:second_after_call, :hulda, hand, "C7") == :grab(cloud("C7"))
+  expect choice_at(:second_after_call, :hulda, hand, "C7") == :take(cloud("C7"))
 }
 
 test "on a last turn, any giant takes M4 to cut their loose weight from 24 to 6" {
   hand = "C4 C5 C10 C11 S1 A2 S3 A6 B12"
-  expect choice_at(:start_of_hour_10, each(Seat.all), hand, "M4 V5 H14") == :grab(cloud("M4"))
+  expect choice_at(:start_of_hour_10, each(Seat.all), hand, "M4 V5 H14") == :take(cloud("M4"))
 }
 
 test "on a last turn, the burden is the loose weight" (hand: [Cloud; 10]) {
@@ -272,7 +272,7 @@ test "on a last turn, a giant judges each cloud by the loose weight that it woul
     is_due_to_soak = one.height == three_turns_from_rain and stage is :start_of_hour_10
     saved = loose - least_left(seen.hand + [one], weather) + if is_due_to_soak { gloom } else { 0 }
     if saved > most_saved and would_keep(seen, one) {
-      best = :grab(one)
+      best = :take(one)
       most_saved = saved
     }
   }
@@ -297,7 +297,7 @@ test "a last drop that brings a soaking ties with one that leaves 2 more, and fe
   // F12 would come back to soak this giant as the day ends.
   hand = "{two_banks} {each("F12 V10", "V10 F12")}"
   (taken, let_go) = each(("V1", "F12"), ("F1", "V10"))
-  took: List<Event> = [:grabbed(next, cloud(taken))]
+  took: List<Event> = [:took(next, cloud(taken))]
   expect choice_at(:start_of_hour_10, seat, hand, history: took) == :drop(cloud(let_go))
 }
 

@@ -10,8 +10,8 @@ pub fn a_taken_cloud_is_kept(take today: Day) -> ProofOnly<Bool> fails nothing {
 
   if today.phase() is not :picking { return proof_only(true) }
   seen = view.of(today)
-  :grab(taken) = choose(seen) else return proof_only(true)
-  today.play(:grab(taken)) catch _ { return proof_only(false) }
+  :take(taken) = choose(seen) else return proof_only(true)
+  today.play(:take(taken)) catch _ { return proof_only(false) }
   prove identical(view.of(today), seen.if_taking(taken))
   next = choose(view.of(today))
   proof_only(next is :drop(let_go) | :call(let_go) and let_go != taken)

@@ -28,7 +28,7 @@ pub fn story(events: [Event]) -> List<Text> {
   for event in events {
     match event {
       :drew(seat) => opening = "{does(seat, "draw")} from the pouch"
-      :grabbed(seat, cloud) => opening = "{does(seat, "take")} {cloud} from the sky"
+      :took(seat, cloud) => opening = "{does(seat, "take")} {cloud} from the sky"
       :dropped(seat, cloud) => lines.push(
         if opening.take() is some(picked) {
           "{picked} and drops {cloud}."

@@ -47,7 +47,7 @@ test "any sky is shown in order, each cloud once, on lines as full as fit" (alof
 test "it shows what a rival took from the sky" {
   var today = staged(nearly, scattered, scattered, draws: "S2")
   pass(edit today)
-  today.play(:grab(cloud("S3")))
+  today.play(:take(cloud("S3")))
   today.play(:drop(cloud("A1")))
   pass(edit today)
   expect shown(today).starts_with("\nHour 2 of 10\n  Grom     took and holds S3\n  Sky ")
@@ -56,7 +56,7 @@ test "it shows what a rival took from the sky" {
 test "the weather comes straight under the hour, and the hand is arranged for it" {
   var today = staged(nearly, scattered, scattered, draws: "S2", weather: :fog)
   pass(edit today)
-  today.play(:grab(cloud("S3")))
+  today.play(:take(cloud("S3")))
   today.play(:drop(cloud("A1")))
   pass(edit today)
   expect shown(today) == """
@@ -80,9 +80,9 @@ test "in a downpour, other clouds are due to soak you" {
 test "it shows what both rivals hold, and asks about a sky of one cloud" {
   var today = staged(nearly, scattered, scattered, draws: "S2")
   pass(edit today)
-  today.play(:grab(cloud("S3")))
+  today.play(:take(cloud("S3")))
   today.play(:drop(cloud("A1")))
-  today.play(:grab(cloud("A2")))
+  today.play(:take(cloud("A2")))
   today.play(:drop(cloud("B4")))
   expect shown(today).contains("  Grom     took and holds S3\n  Hulda    took and holds A2\n")
   expect shown(today).ends_with("\nDraw, or take a cloud from the sky?")
@@ -254,7 +254,7 @@ test "a turn is told on one line" {
   events: List<Event> = [
     :dropped(:you, cloud("A3")),
     :rained(:grom, cloud("F14")),
-    :grabbed(:grom, cloud("A4")),
+    :took(:grom, cloud("A4")),
     :dropped(:grom, cloud("V9")),
     :called(:grom),
   ]
@@ -270,7 +270,7 @@ expect story([:drew(:hulda), :dropped(:hulda, cloud("B2"))])
   == ["Hulda draws from the pouch and drops B2."]
 
 expect picked_up([cloud("A1"), cloud("B2")], :draw) == "You draw B2."
-expect picked_up([cloud("A1"), cloud("B2")], :grab(cloud("B2"))) == "You take B2."
+expect picked_up([cloud("A1"), cloud("B2")], :take(cloud("B2"))) == "You take B2."
 
 test refusal {
   :day_is_over              => "The day is over."

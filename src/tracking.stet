@@ -10,11 +10,11 @@ pub data Tells {
 }
 
 pub fn tells_of(history: [Event], seat: Seat) -> Tells {
-  claim every cloud in result.held { history.has(:grabbed(seat, cloud)) }
+  claim every cloud in result.held { history.has(:took(seat, cloud)) }
 
   var tells = Tells {}
   for event in history {
-    if event is :grabbed(who, cloud) and who == seat {
+    if event is :took(who, cloud) and who == seat {
       tells.held.push(cloud)
       tells.spurned.retain(kind => kind != cloud.kind)
     } else if event is :dropped(who, cloud) and who == seat {

@@ -2,9 +2,9 @@ import ./helpers { cards, cloud }
 
 test "a giant is known to hold what they took, until they drop it" {
   history: List<Event> = [
-    :grabbed(:you, cloud("F7")),
-    :grabbed(:grom, cloud("A3")),
-    :grabbed(:you, cloud("V2")),
+    :took(:you, cloud("F7")),
+    :took(:grom, cloud("A3")),
+    :took(:you, cloud("V2")),
     :dropped(:grom, cloud("F7")),
     :dropped(:you, cloud("V2")),
   ]
@@ -31,8 +31,8 @@ test appetite_after_f7 {
 }
 
 test "dropping a kind says that it isn't for a bank, and taking one says that it may be" {
-  var history: List<Event> = [:grabbed(:you, cloud("F7")), :dropped(:you, cloud("F12"))]
+  var history: List<Event> = [:took(:you, cloud("F7")), :dropped(:you, cloud("F12"))]
   expect tells_of(history, :you).appetite(cloud("F1"), :calm) == 0
-  history.push(:grabbed(:you, cloud("F13")))
+  history.push(:took(:you, cloud("F13")))
   expect tells_of(history, :you).appetite(cloud("F1"), :calm) == 8
 }

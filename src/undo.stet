@@ -50,7 +50,7 @@ pub spec fn hides_nothing(move: Move, earlier: Day, today: Day) -> Bool {
 
   move is not :draw and every event in today.history[earlier.history.size..] {
     if event is :dropped(seat, cloud) and seat is not :you {
-      earlier.history.has(:grabbed(seat, cloud))
+      earlier.history.has(:took(seat, cloud))
     }
   }
 }

@@ -3,8 +3,8 @@ import ./helpers { cloud }
 // Grom holds the A3 that he took, and has let the F7 go again.
 fn is_new(event: Event) -> Bool {
   earlier: List<Event> = [
-    :grabbed(:grom, cloud("F7")),
-    :grabbed(:grom, cloud("A3")),
+    :took(:grom, cloud("F7")),
+    :took(:grom, cloud("A3")),
     :dropped(:grom, cloud("F7")),
   ]
   shows_new_cloud([event], earlier)
@@ -13,7 +13,7 @@ fn is_new(event: Event) -> Bool {
 test is_new {
   :drew(:you)                   => true
   :drew(:grom)                  => false
-  :grabbed(:you, cloud("V2"))   => false
+  :took(:you, cloud("V2"))      => false
   :dropped(:you, cloud("V2"))   => false
   :dropped(:grom, cloud("A3"))  => false
   :dropped(:grom, cloud("A4"))  => true

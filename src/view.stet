@@ -45,7 +45,7 @@ pub fn View.if_taking(self, cloud: Cloud) -> View {
     hand: @hand + [cloud],
     sky: clouds.without(@sky, cloud),
     phase: :dropping,
-    history: @history + [:grabbed(@seat, cloud)],
+    history: @history + [:took(@seat, cloud)],
   }
 }
 
