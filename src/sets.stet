@@ -195,7 +195,6 @@ fn left_by_drop(hand: [Cloud], cloud: Cloud, possible: [Picks], weather: Weather
 
   // Whichever way is best for the one can be laid down in the other, and leaves as much.
   spec rest = clouds.without(hand, cloud)
-  prove has_gap(hand, rest, gap)
   prove (whole(hand) & ~(u16(1) << gap)) == opened(whole(rest), gap)
   proof laid_in_the_rest(hand, rest, gap, whole(rest), best.sets, weather)
   proof laid_in_the_hand(hand, rest, gap, whole(rest), arrange(rest, weather).sets, weather)
@@ -250,7 +249,7 @@ fn lightest(hand: [Cloud], free: Picks, possible: [Picks], weather: Weather) -> 
 
     prove is_set(hand, set, weather) and (set & ~free) == 0
     prove set != 0
-    prove (free & ~set) < free
+    prove (free & ~set) < free  // A set uses some cards up, so the recursion ends.
     rest = lightest(hand, free & ~set, fitting, weather)
     if weight(hand, rest.loose) < weight(hand, best.loose) {
       best = Arrangement { sets: [set] + rest.sets, loose: rest.loose }

@@ -75,7 +75,6 @@ proof fn laid_in_the_hand(
     laid_in_the_hand(hand, rest, gap, free & ~sets[0], sets[1..], weather)
     prove moved[1..] == sets[1..].map(set => opened(set, gap))
     prove opened(free & ~sets[0], gap) == opened(free, gap) & ~moved[0]
-    prove (moved[0] & ~opened(free, gap)) == 0
   }
 }
 
