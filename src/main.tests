@@ -33,6 +33,53 @@ test "a turn is played from typed lines, and the end of the input quits" {
   expect run.stdout.contains("\nHour 2 of 10\n") and run.stdout.ends_with("go home.\n")
 }
 
+test "the README's example plays as it's shown" {
+  printed = transcript(13, whole_first_day, "--days 1")
+  expect printed.contains("""
+    Hour 1 of 10
+      Sky      clear
+      Front    A3 C4 V5 H6 H7 C8
+      Loose    A5 S7 M10  (weight 22)
+      By kind  A3 A5 | C4 C8 | H6 H7 | M10 | S7 | V5
+    Nothing to take, so type draw.
+    You draw M6.
+      Front    A3 C4 V5 M6 H7
+      Front    A5 H6 S7 C8
+      Loose    M10  (weight 10)
+      By kind  A3 A5 | C4 C8 | H6 H7 | M6 M10 | S7 | V5
+      Move      leaves  Grom sees  Hulda sees  rains on
+      drop A3       10  A4         A5          you
+      drop C4       31  C5         C6          Hulda
+      drop A5       23  A6         A7          Grom
+      drop V5       23  V6         V7          Grom
+      drop H6       22  H7         H8          you
+      drop M6       22  M7         M8          you
+      drop H7       10  H8         H9          Hulda
+      drop S7       10  S8         S9          Hulda
+      drop C8       28  C9         C10         Grom
+      drop M10       0  M11        M12         Hulda
+    Which cloud will you drop?
+    You drop M10.
+    Grom takes M11 from the sky and drops F1.
+    Hulda takes F2 from the sky and drops V11.
+
+    Hour 2 of 10
+      Grom     took and holds M11
+      Hulda    took and holds F2
+      Sky      V12 (due to soak you)
+      Front    A3 C4 V5 M6 H7
+      Front    A5 H6 S7 C8
+      Loose    none
+      By kind  A3 A5 | C4 C8 | H6 H7 | M6 | S7 | V5
+    Draw, or take a cloud from the sky?
+    """)
+  expect printed.ends_with("""
+    Total gloom: you -3, Grom 0, Hulda 0.
+    You win! The valley will speak well of your weather for years.
+
+    """)
+}
+
 test "nothing is read after quit" {
   expect run_main("--seed 1", input: "quit\ndraw\n") == run_main("--seed 1")
 }
