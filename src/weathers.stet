@@ -1,6 +1,7 @@
 // The four weathers. Each day is played under one of them.
 import ./clouds { Height }
 
+// A set takes at least four, since sets of three come so easily that a day would last two rounds.
 // A cloud bursts when it would pass the ceiling.
 pub table Weather | smallest_set: Size | has_fronts: Bool | ceiling: Height | per_soaking: Size
     | note: Str {
