@@ -216,6 +216,9 @@ fn Game.answer_move(edit self, move: Move) -> List<Text> {
   claim identical(self, Game { ..old self, today: @today, slip: @slip, gloom: @gloom })
   claim if @today.phase() is not :over { @gloom == old @gloom }
 
+  // Telling you of a move doesn't change whether you can take it back.
+  claim if succeeds { identical(@slip, undo.slip_after(move, old @today, @today)) }
+
   // What you're told is made from your view alone. Only a forecast shows more, of a finished day.
   claim if succeeds {
     seen = view.of(@today)
