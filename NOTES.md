@@ -59,8 +59,8 @@ These are the ones that neither SPEC.md nor README.md gives.
   cloud, and a cloud is never parted from its "(due to soak you)".
 - Unless the day is calm, the row straight under each "Hour" heading gives the weather and its note.
 - Between two days, the announcement is two lines that give tomorrow's weather, even a calm one, and
-  ask for `next`. `rules` and `help` print their text before it. Any other line that's refused
-  there, such as `undo`, prints just those two.
+  ask for `next`. `rules` and `help` print their text before it. Any other line, even `look` or
+  `undo`, prints just those two, unless it begins the day or quits.
 - An undo prints "Taken back:" and the move as a hint would name it, and then the table as `look`
   would have before that move. One that's refused during a day prints "There's no move that you can
   take back." and asks the same question again.
